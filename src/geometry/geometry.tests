@@ -1,0 +1,43 @@
+fn at(latitude: Latitude, longitude: Longitude) -> Point { Point { latitude, longitude } }
+
+// A degree of a great circle is 111,195.08 m.
+test distance {
+  at(57, -3), at(57, -3)       => 0
+  at(0, 0), at(1, 0)           => 111_196
+  at(0, 0), at(0, 1)           => 111_196
+  at(0, 179.5), at(0, -179.5)  => 111_196
+  at(89.5, 10), at(89.5, -170) => 111_196
+  at(60, 0), at(60, 0.01)      => 556
+  at(90, 0), at(-90, 0)        => 20_015_115
+  at(0, 0), at(0, 180)         => 20_015_115
+}
+
+fn unit_vector(point: Point) -> [F64; 3] {
+  latitude = F64(point.latitude).to_radians()
+  longitude = F64(point.longitude).to_radians()
+  [latitude.cos() * longitude.cos(), latitude.cos() * longitude.sin(), latitude.sin()]
+}
+
+test "a distance matches the straight line through the Earth" (a: Point, b: Point) {
+  [ax, ay, az] = unit_vector(a)
+  [bx, by, bz] = unit_vector(b)
+  chord = 6_371_008.8 * ((ax - bx).powi(2) + (ay - by).powi(2) + (az - bz).powi(2)).sqrt()
+  chord_of_distance = 2.0 * 6_371_008.8 * (F64(distance(a, b)) / (2.0 * 6_371_008.8)).sin()
+  expect -0.001 <= chord_of_distance - chord <= 1.001
+}
+
+test "opposite points are half the Earth apart" (point: Point) {
+  longitude = if point.longitude > 0 { point.longitude - 180 } else { point.longitude + 180 }
+  expect distance(point, at(-point.latitude, longitude)) == 20_015_115
+}
+
+test "candidates agree up to the sum of their radii, and not a meter further" {
+  a = Candidate { center: at(0, 0), radius: 100_000 }
+  expect agree(a, Candidate { center: at(1, 0), radius: 11_196 })
+  expect not agree(a, Candidate { center: at(1, 0), radius: 11_195 })
+  expect agree(a, Candidate { center: at(1, 0), radius: Int.max_value() })
+}
+
+test "agreement is mutual" (a: Candidate, b: Candidate) {
+  expect agree(a, b) == agree(b, a) and agree(a, a)
+}
