@@ -15,7 +15,7 @@
 ## Rules that must always hold
 1. An alert is settled only when candidates from two different passes lie within the sum of their
    error radii, and its position is one of those two.
-2. An alert isn't settled at one candidate while the passes support its distant mirror too.
+2. A rescue team is never sent to the mirror because the mirrors of two passes happen to agree.
 3. Feeding the same pass twice changes no alert, even after its alert has been closed.
 4. One beacon never has two open alerts at once.
 5. A power cut never loses an acknowledged pass or closure, and never records one twice.

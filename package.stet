@@ -5,3 +5,4 @@ limits src/main.stet
   may run nothing
 
 folder src/geometry restricted
+folder src/alerts restricted
