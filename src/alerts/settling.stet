@@ -7,6 +7,8 @@ import ./passes { Name, Pass }
 // A candidate, and the name of the pass that gave it.
 pub data Fix { pass: Name, candidate: Candidate }
 
+pub fn Fix.is_from(self, pass: Pass) -> Bool { @pass == pass.id.name and pass.has(@candidate) }
+
 // Two fixes that agree, from an earlier pass and from the one that settled the alert.
 pub data Settlement { earlier: Fix, later: Fix }
 
@@ -20,6 +22,13 @@ pub fn Settlement.position(self) -> Candidate {
   } else {
     @later.candidate
   }
+}
+
+// Returns whether the two fixes agree, and really come from these passes.
+pub fn Settlement.is_borne_out(self, earlier: [Pass], latest: Pass) -> Bool {
+  agree(@earlier.candidate, @later.candidate)
+    and earlier.any(pass => @earlier.is_from(pass))
+    and @later.is_from(latest)
 }
 
 // Returns how the latest pass settles an alert that the earlier ones left ambiguous, or none if it
