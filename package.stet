@@ -6,3 +6,4 @@ limits src/main.stet
 
 folder src/geometry restricted
 folder src/alerts restricted
+folder src/store trusted
