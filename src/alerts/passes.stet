@@ -7,7 +7,7 @@ import geometry { Candidate }
 // alert by a change of case or a stray space, and it's safe to print.
 pub type Name = Text where is_name(it)
 
-fn is_name(text: Str) -> Bool {
+pub fn is_name(text: Str) -> Bool {
   not text.is_empty() and text.bytes.all(byte => byte is '!'..='~' and byte is not 'a'..='z')
 }
 
