@@ -18,3 +18,7 @@ pub data PassId { beacon: Name, name: Name }
 pub data Pass { id: PassId, time: Moment, a: Candidate, b: Candidate }
 
 pub fn Pass.has(self, candidate: Candidate) -> Bool { candidate == @a or candidate == @b }
+
+pub fn Pass.is_same_report(self, other: Pass) -> Bool {
+  other == self or other == Pass { ..self, a: @b, b: @a }
+}

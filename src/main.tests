@@ -1,0 +1,121 @@
+// These tests run the real main on a simulated machine.
+import server/scenarios { CommandResult, read_file, run_command, start_command, write_file }
+
+// A line of a pass file, whose candidates are on the equator at these longitudes.
+fn line(beacon: Str, pass: Str, a: Int, b: Int) -> Text {
+  `{"beacon":"`
+    + beacon
+    + `","pass":"`
+    + pass
+    + `","time":"2027-01-07T09:15:00Z",`
+    + `"a":{"lat":0,"lon":`
+    + "{a}"
+    + `,"radius_m":5000},`
+    + `"b":{"lat":0,"lon":`
+    + "{b}"
+    + `,"radius_m":5000}}`
+    + "\n"
+}
+
+// The file `first` opens alerts for B1 and B2, and `second` settles B1's and opens one for B3.
+fn with_tool(scene: fn()) {
+  scenarios.run(main, autostart: false, () => {
+    write_file("first", line("B1", "P1", 1, 10) + line("B2", "P1", 30, 40))
+    write_file("second", line("B1", "P2", 20, 1) + line("B3", "P2", 50, 60))
+    scene()
+  })
+}
+
+// Runs the scene after `first` has been ingested.
+fn with_two_alerts(scene: fn()) {
+  with_tool(() => {
+    expect run_command("ingest first").exit_code == 0
+    scene()
+  })
+}
+
+const ambiguous_1 = """
+  alert 1, beacon B1: open, ambiguous, 1 pass
+    candidate 0.000000, 1.000000 within 5000 m (pass P1)
+    candidate 0.000000, 10.000000 within 5000 m (pass P1)
+
+  """
+
+const settled_1 = """
+  alert 1, beacon B1: open, settled, 2 passes
+    settled at 0.000000, 1.000000 within 5000 m (passes P1 and P2 agree)
+
+  """
+
+const ambiguous_2 = """
+  alert 2, beacon B2: open, ambiguous, 1 pass
+    candidate 0.000000, 30.000000 within 5000 m (pass P1)
+    candidate 0.000000, 40.000000 within 5000 m (pass P1)
+
+  """
+
+const ambiguous_3 = """
+  alert 3, beacon B3: open, ambiguous, 1 pass
+    candidate 0.000000, 50.000000 within 5000 m (pass P2)
+    candidate 0.000000, 60.000000 within 5000 m (pass P2)
+
+  """
+
+test "an ingest acknowledges each pass, and shows its alert" with scenarios {
+  with_tool(() => {
+    expect run_command("ingest first").stdout
+      == "pass P1 of beacon B1: recorded in alert 1\npass P1 of beacon B2: recorded in alert 2\n"
+        + ambiguous_1
+        + ambiguous_2
+    expect run_command("ingest second") == CommandResult {
+      stdout: "pass P2 of beacon B1: recorded in alert 1\npass P2 of beacon B3: recorded in alert 3\n"
+        + settled_1
+        + ambiguous_3,
+    }
+  })
+}
+
+test "a repeat changes nothing, whatever its case or the order of its candidates" with scenarios {
+  with_two_alerts(() => {
+    write_file("again", each(line("B1", "P1", 1, 10), line("b1", "p1", 10, 1)))
+    expect run_command("ingest again")
+      == CommandResult { stdout: "pass P1 of beacon B1: already in alert 1\n{ambiguous_1}" }
+  })
+}
+
+test "a pass that comes again with other data is refused" with scenarios {
+  with_two_alerts(() => {
+    write_file("again", line("B1", "P1", 1, 20))
+    expect run_command("ingest again") == CommandResult {
+      exit_code: 1,
+      stdout: ambiguous_1,
+      stderr: "beacons: pass P1 of beacon B1: alert 1 has it with other data, which stands\n",
+    }
+  })
+}
+
+test "a bad line or a missing file doesn't hold up the other passes" with scenarios {
+  with_two_alerts(() => {
+    write_file("mixed", line("B4", "P2", 181, 0) + line("B1", "P2", 20, 1))
+    expect run_command("ingest missing mixed") == CommandResult {
+      exit_code: 1,
+      stdout: "pass P2 of beacon B1: recorded in alert 1\n{settled_1}",
+      stderr: "beacons: missing: no such file or folder\n"
+        + "beacons: mixed:1: \"a.lon\": must be -180.0 to 180.0\n",
+    }
+  })
+}
+
+test "--data chooses the folder" with scenarios {
+  with_two_alerts(() => {
+    expect run_command("--data north/alerts ingest second").stdout.contains("B1: open, ambiguous")
+    expect run_command("ingest second").stdout.contains("B1: open, settled")
+  })
+}
+
+test "a wrong command line exits with 2" with scenarios {
+  with_tool(() => {
+    expect run_command(each("", "ingest", "settle 1")).exit_code == 2
+    expect run_command("--help").stdout.contains("usage")
+  })
+}
