@@ -1,5 +1,5 @@
 // The command that a duty officer runs.
-import alerts { AlertId }
+import alerts { Alert, AlertId, Alerts }
 import cli
 import error
 import io
@@ -16,7 +16,11 @@ data Options {
 }
 
 type Command =
-  | ingest(files: Files)  // record the passes in these files
+  | ingest(files: Files)     // record the passes in these files
+  | open                     // list the open alerts
+  | ambiguous                // list the open alerts that no pass has settled
+  | history(alert: AlertId)  // show each pass of one alert
+  | close(alert: AlertId)    // close an alert that a rescue team has taken over
 
 type Files = List<cli.File> where it.size > 0
 
@@ -48,7 +52,16 @@ fn complain(exit_code: u8, message: Str) -> u8 {
 fn run(folder: Path, command: Command) -> Answer {
   match command {
     :ingest(files) => ingest(folder, files)
+    :open => Answer { output: report.open_alerts(store.load(folder).all) }
+    :ambiguous => Answer { output: report.ambiguous_alerts(store.load(folder).all) }
+    :history(id) => show_one(store.load(folder), id, report.history)
+    :close(id) => show_one(store.close(folder, id, Clock.now()), id, report.summary)
   }
+}
+
+fn show_one(stored: Alerts, id: AlertId, show: fn(Alert) -> Text) -> Answer {
+  alert = stored.get(id) else return Answer { refusals: ["there's no alert {id}"] }
+  Answer { output: show(alert) }
 }
 
 // Acknowledges each pass, and then shows the alerts that they belong to.

@@ -1,20 +1,16 @@
 // These tests run the real main on a simulated machine.
-import server/scenarios { CommandResult, read_file, run_command, start_command, write_file }
+import server/scenarios { CommandResult, run_command, wait, write_file }
 
 // A line of a pass file, whose candidates are on the equator at these longitudes.
 fn line(beacon: Str, pass: Str, a: Int, b: Int) -> Text {
-  `{"beacon":"`
-    + beacon
-    + `","pass":"`
-    + pass
-    + `","time":"2027-01-07T09:15:00Z",`
-    + `"a":{"lat":0,"lon":`
-    + "{a}"
-    + `,"radius_m":5000},`
-    + `"b":{"lat":0,"lon":`
-    + "{b}"
-    + `,"radius_m":5000}}`
-    + "\n"
+  """
+    \{"beacon":"{beacon}","pass":"{pass}","time":"2027-01-07T09:15:00Z","a":{at(a)},"b":{at(b)}}
+
+    """
+}
+
+fn at(longitude: Int) -> Text {
+  `{"lat":0,"lon":LON,"radius_m":5000}`.replace("LON", "{longitude}")
 }
 
 // The file `first` opens alerts for B1 and B2, and `second` settles B1's and opens one for B3.
@@ -106,6 +102,71 @@ test "a bad line or a missing file doesn't hold up the other passes" with scenar
   })
 }
 
+test "the open alerts and the ambiguous ones are listed" with scenarios {
+  with_two_alerts(() => {
+    _ = run_command("ingest second")
+    expect run_command("open") == CommandResult { stdout: settled_1 + ambiguous_2 + ambiguous_3 }
+    expect run_command("ambiguous") == CommandResult { stdout: ambiguous_2 + ambiguous_3 }
+  })
+}
+
+test "a closed alert leaves the lists, and only a new pass opens another" with scenarios {
+  with_two_alerts(() => {
+    expect run_command("close 1") == CommandResult { stdout: ambiguous_1.replace("open", "closed") }
+    expect run_command("open").stdout == ambiguous_2
+    expect run_command("ambiguous").stdout == ambiguous_2
+
+    _ = run_command("close 2")
+    expect run_command("ingest first").stdout.contains("B1: already in alert 1")
+    expect run_command("open") == CommandResult { stdout: "no open alerts\n" }
+    expect run_command("ambiguous") == CommandResult { stdout: "no ambiguous alerts\n" }
+    expect run_command("ingest second").stdout.contains("alert 3, beacon B1: open, ambiguous")
+  })
+}
+
+test "a history has each pass, the settlement and the first closure" with scenarios {
+  with_two_alerts(() => {
+    write_file("third", line("B1", "P3", 1, -30))
+    _ = run_command("ingest second third")
+    closed = run_command("close 1")
+    history = run_command("history 1").stdout
+    expect history.starts_with("""
+      alert 1, beacon B1: closed, settled, 3 passes
+        pass P1 at 2027-01-07T09:15:00.000Z
+          candidate 0.000000, 1.000000 within 5000 m
+          candidate 0.000000, 10.000000 within 5000 m
+        pass P2 at 2027-01-07T09:15:00.000Z
+          candidate 0.000000, 20.000000 within 5000 m
+          candidate 0.000000, 1.000000 within 5000 m
+        settled at 0.000000, 1.000000 within 5000 m (passes P1 and P2 agree)
+        pass P3 at 2027-01-07T09:15:00.000Z
+          candidate 0.000000, 1.000000 within 5000 m
+          candidate 0.000000, -30.000000 within 5000 m
+        closed at 2027-03-01T09:00:
+      """)
+
+    wait(1h)
+    expect run_command("close 1") == closed
+    expect run_command("history 1").stdout == history
+  })
+}
+
+test "an alert that doesn't exist is refused" with scenarios {
+  with_two_alerts(() => {
+    expect run_command(each("history 3", "close 3"))
+      == CommandResult { exit_code: 1, stderr: "beacons: there's no alert 3\n" }
+  })
+}
+
+test "a folder with no store isn't taken for one with no alerts" with scenarios {
+  with_tool(() => {
+    expect run_command(each("open", "ambiguous", "history 1", "close 1")) == CommandResult {
+      exit_code: 3,
+      stderr: "beacons: data: no passes have been ingested into this folder\n",
+    }
+  })
+}
+
 test "--data chooses the folder" with scenarios {
   with_two_alerts(() => {
     expect run_command("--data north/alerts ingest second").stdout.contains("B1: open, ambiguous")
@@ -115,7 +176,7 @@ test "--data chooses the folder" with scenarios {
 
 test "a wrong command line exits with 2" with scenarios {
   with_tool(() => {
-    expect run_command(each("", "ingest", "settle 1")).exit_code == 2
+    expect run_command(each("", "ingest", "settle 1", "close 0", "history B1")).exit_code == 2
     expect run_command("--help").stdout.contains("usage")
   })
 }

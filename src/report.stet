@@ -3,6 +3,24 @@ import alerts { Alert }
 import geometry { Candidate }
 import alerts/settling { Settlement }
 
+pub fn open_alerts(all: [Alert]) -> Text {
+  summaries(all, alert => alert.is_open()) else "no open alerts\n"
+}
+
+pub fn ambiguous_alerts(all: [Alert]) -> Text {
+  summaries(all, alert => alert.is_open() and alert.is_ambiguous()) else "no ambiguous alerts\n"
+}
+
+// Returns none if no alert is wanted.
+fn summaries(all: [Alert], is_wanted: fn(Alert) -> Bool) -> Text? {
+  var text = ""
+  for alert in all {
+    if is_wanted(alert) { text.add(summary(alert)) }
+  }
+
+  if text.is_empty() { none } else { text }
+}
+
 // Says where the beacon is, or else every place where it may be.
 pub fn summary(alert: Alert) -> Text {
   var text = heading(alert)
@@ -13,6 +31,21 @@ pub fn summary(alert: Alert) -> Text {
     }
   }
 
+  text
+}
+
+// Lists all that has happened to the alert, in the order that it was recorded.
+pub fn history(alert: Alert) -> Text {
+  var text = heading(alert)
+  for pass in alert.passes {
+    text.add("  pass {pass.id.name} at {pass.time}\n")
+    for candidate in [pass.a, pass.b] { text.add("    candidate {place(candidate)}\n") }
+    if alert.settlement is some(settlement) and settlement.later.pass == pass.id.name {
+      text.add(settled_line(settlement))
+    }
+  }
+
+  if alert.closed_at is some(time) { text.add("  closed at {time}\n") }
   text
 }
 
