@@ -11,6 +11,9 @@
   if the beacon has drifted away.
 - **What of a pass that arrives after its alert was closed?** It opens a new alert, even if it was
   observed before the closure, since a spare alert is safer than a missed one.
+- **Should alerts be shown when the log can't be made safe?** That happens on a disk that refuses
+  every write, or that's full just after a crash. SPEC.md says that what was printed as settled comes
+  back settled, so even a listing fails then, until the disk works or the folder is copied to another.
 
 ## Rules that must always hold
 1. An alert is settled only when candidates from two different passes lie within the sum of their

@@ -1,5 +1,9 @@
 // These tests run the real main on a simulated machine.
-import server/scenarios { CommandResult, run_command, wait, write_file }
+import system { FakeDisk, FakeEnv, FakeStdout }
+import server/scenarios {
+  CommandResult, check_all_or_nothing, check_concurrent, main_host, power_loss, read_file_bytes,
+  run_command, set_disk_fault, start_command, wait, write_file,
+}
 
 // A line of a pass file, whose candidates are on the equator at these longitudes.
 fn line(beacon: Str, pass: Str, a: Int, b: Int) -> Text {
@@ -178,5 +182,121 @@ test "a wrong command line exits with 2" with scenarios {
   with_tool(() => {
     expect run_command(each("", "ingest", "settle 1", "close 0", "history B1")).exit_code == 2
     expect run_command("--help").stdout.contains("usage")
+  })
+}
+
+test "a pass is synced to the log before its alert is printed"
+    with Fs, Disk, FileInfo, FileControl = FakeDisk.new(),
+      Stdout, Console = FakeStdout.new(),
+      Env = FakeEnv { arguments: ["ingest", "in"] } {
+  Fs.files["in"] = line("B1", "PASS-1", 1, 10).into_bytes()
+  expect main() == 0
+  expect Stdout.out.contains("alert 1, beacon B1")
+
+  expect before Stdout.write_unbuffered(_, _) {
+    any Disk.write_at(_, _, written) returned :done { written.contains("PASS-1") }
+  }
+
+  expect before Stdout.write_unbuffered(_, _) {
+    after Disk.write_at(_, _, written) returned _ {
+      not written.contains("PASS-1") or Disk.sync returned :done
+    }
+  }
+}
+
+test "whatever fails, an ingest records all of its passes once, or none" with scenarios {
+  with_two_alerts(() => check_all_or_nothing("ingest second", reads: ["open", "history 1"]))
+}
+
+test "whatever fails, an alert is closed or left as it was" with scenarios {
+  with_two_alerts(() => check_all_or_nothing("close 1", reads: ["open"]))
+}
+
+test "whatever fails in the very first ingest, running it again finishes it" with scenarios {
+  with_tool(() => {
+    printed = simulate(() => run_command("ingest first")).stdout
+    power_loss()
+    if not printed.is_empty() {
+      expect run_command("open").stdout == ambiguous_1 + ambiguous_2
+    }
+
+    expect run_command("ingest first").exit_code == 0
+    power_loss()
+    expect run_command("open").stdout == ambiguous_1 + ambiguous_2
+  })
+}
+
+// A killed ingest can leave a pass in the log that isn't synced, for the next command to find.
+test "an alert that any command printed as settled comes back settled" with scenarios {
+  with_two_alerts(() => {
+    first_answer = simulate(() => run_command("ingest second"))
+    next_answer = run_command(each("open", "history 1", "ingest first"))
+    power_loss()
+    was_settled = (first_answer.stdout + next_answer.stdout).contains("settled at")
+    expect run_command("open").stdout
+      == if was_settled { settled_1 + ambiguous_2 + ambiguous_3 } else { ambiguous_1 + ambiguous_2 }
+  })
+}
+
+test "with no space left, a pass isn't acknowledged and the alerts can be read" with scenarios {
+  with_two_alerts(() => {
+    write_file("many", List.filled_by(100, i => line("X{i}", "P1", 1, 10)).join(""))
+    main_host().edit_disk((edit disk) => disk.free_bytes = 0)
+    refused = run_command("ingest many")
+    expect refused.exit_code == 3 and refused.stdout.is_empty()
+    expect run_command("open").stdout == ambiguous_1 + ambiguous_2
+  })
+}
+
+// The log can't then mark its end, so the next command can't tell that its last record is safe.
+test "while the disk refuses every write, nothing is printed that might not last" with scenarios {
+  with_two_alerts(() => {
+    set_disk_fault(:full)
+    for command in ["ingest second", "open", "ingest first"] {
+      refused = run_command(command)
+      expect refused.exit_code == 3 and refused.stdout.is_empty()
+    }
+
+    set_disk_fault(:ok)
+    expect run_command("open").stdout == ambiguous_1 + ambiguous_2
+  })
+}
+
+test "damage to an acknowledged pass is reported" with scenarios {
+  with_two_alerts(() => {
+    _ = run_command("ingest second")
+    var log = read_file_bytes("data/alerts.0") else panic("the log is there")
+    index = log.find_bytes(each("B2", "B3")) else panic("the log names each beacon")
+    log[index] = 'C'
+    write_file("data/alerts.0", log)
+
+    answer = run_command("open")
+    expect answer.exit_code == 3 and answer.stdout.is_empty() and answer.stderr.contains("damaged")
+  })
+}
+
+table Concurrent | arguments: Str {
+  ingest         | "ingest second"
+  close          | "close 1"
+  open           | "open"
+}
+
+test "two commands at once act as if one ran after the other" (
+  first: Concurrent,
+  second: Concurrent,
+) with scenarios {
+  with_two_alerts(() => check_concurrent(first.arguments, second.arguments, reads: ["open"]))
+}
+
+test "two ingests at once create one store" with scenarios {
+  with_tool(() => check_concurrent("ingest first", "ingest second", reads: ["open"]))
+}
+
+test "a pass stays recorded if nobody reads its acknowledgment" with scenarios {
+  with_two_alerts(() => {
+    process = start_command("ingest second")
+    process.close_output()
+    expect process.wait_for_exit(1m) == 3
+    expect run_command("open").stdout.starts_with(settled_1)
   })
 }

@@ -21,7 +21,7 @@ Record is Bytes { is_saved = true }
 
 pub table Problem | message: Str {
   no_store        | "no passes have been ingested into this folder"
-  not_safe        | "the log can't be made safe after a crash; is the disk full?"
+  not_safe        | "the log can't be made safe from a power cut until the disk has room"
 }
 
 // Records each of these passes that's new, and creates the store if there's none. Returns the
