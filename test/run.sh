@@ -1,0 +1,51 @@
+#!/bin/sh
+# Tries the built program, $PROGRAM, on a real disk: a large file, many writers at once, and kills.
+set -eu
+
+# Prints pass number $1 of the beacons numbered $2 to $3. Each pass has its mirror somewhere else.
+passes() {
+  awk -v pass="$1" -v first="$2" -v last="$3" 'BEGIN {
+    for (beacon = first; beacon <= last; beacon++) {
+      printf "{\"beacon\":\"B%d\",\"pass\":\"P%d\",\"time\":\"2027-01-07T09:15:00Z\",", beacon, pass
+      printf "\"a\":{\"lat\":%d,\"lon\":0,\"radius_m\":5000},", beacon % 80
+      printf "\"b\":{\"lat\":%d,\"lon\":%d,\"radius_m\":5000}}\n", beacon % 80, pass * 5
+    }
+  }'
+}
+
+# Checks that $1 lines of the open alerts in the folder $2 contain $3.
+expect_open() {
+  "$PROGRAM" --data "$2" open > listing
+  found=$(awk -v text="$3" 'index($0, text) { count++ } END { print count + 0 }' listing)
+  [ "$found" = "$1" ] || { echo "expected $1 of '$3' in $2, but found $found"; exit 1; }
+}
+
+# 100,000 beacons are settled by their second pass, and feeding both again changes nothing.
+passes 1 1 100000 > first
+passes 2 1 100000 > second
+"$PROGRAM" --data large ingest first > out
+expect_open 100000 large "ambiguous, 1 pass"
+"$PROGRAM" --data large ingest second > out
+expect_open 100000 large "settled, 2 passes"
+"$PROGRAM" --data large ingest first second > out
+"$PROGRAM" --data large open | cmp - listing
+
+# Eight ingests at once each add a pass to the same alerts.
+writers=
+for pass in 1 2 3 4 5 6 7 8; do
+  passes "$pass" 1 100 > "pass$pass"
+  "$PROGRAM" --data shared ingest "pass$pass" > "out$pass" &
+  writers="$writers $!"
+done
+for writer in $writers; do wait "$writer"; done
+expect_open 100 shared "settled, 8 passes"
+
+# An ingest that's killed again and again, and then finishes, records each pass once.
+passes 2 1 20000 > retried
+passes 1 1 20000 > earlier
+"$PROGRAM" --data killed ingest earlier > out
+for delay in 0.01 0.02 0.04 0.06 0.08 0.1 0.15; do
+  timeout -s KILL "$delay" "$PROGRAM" --data killed ingest retried > out || [ $? = 137 ]
+done
+"$PROGRAM" --data killed ingest retried > out
+expect_open 20000 killed "settled, 2 passes"
