@@ -34,18 +34,59 @@ pub fn Settlement.is_borne_out(self, earlier: [Pass], latest: Pass) -> Bool {
 // Returns how the latest pass settles an alert that the earlier ones left ambiguous, or none if it
 // doesn't. If several pairs would do, it takes the one with the most precise position.
 pub fn settle(earlier: [Pass], latest: Pass) -> Settlement? {
+  claim if result is some(settlement) { settlement.is_borne_out(earlier, latest) }
+  claim if result is some(settlement) {
+    any pass in earlier {
+      settlement.earlier.is_from(pass) and is_decisive(pass, latest)
+    }
+  }
+
+  claim (result is none)
+    == (is_torn(latest, earlier) or every pass in earlier { not is_decisive(pass, latest) })
+
   if is_torn(latest, earlier) { return none }
 
   var best: Settlement? = none
-  for pass in earlier {
-    if is_torn(pass, [latest]) { continue }
-    keep_better(edit best, agreement(pass, pass.a, latest, latest.a))
-    keep_better(edit best, agreement(pass, pass.a, latest, latest.b))
-    keep_better(edit best, agreement(pass, pass.b, latest, latest.a))
-    keep_better(edit best, agreement(pass, pass.b, latest, latest.b))
+  for index, pass in earlier {
+    invariant (best is none) == every done in earlier[..index] { not is_decisive(done, latest) }
+    invariant if best is some(settlement) {
+      agree(settlement.earlier.candidate, settlement.later.candidate)
+        and settlement.later.is_from(latest)
+        and any done in earlier {
+          settlement.earlier.is_from(done) and is_decisive(done, latest)
+        }
+    }
+
+    best = more_precise(best, settle_pair(pass, latest))
   }
 
   best
+}
+
+// The latest pass agrees with this earlier one, and on one side only.
+spec fn is_decisive(pass: Pass, latest: Pass) -> Bool {
+  (is_supported(pass.a, [latest]) or is_supported(pass.b, [latest])) and not is_torn(pass, [latest])
+}
+
+fn settle_pair(earlier: Pass, latest: Pass) -> Settlement? {
+  claim (result is not none) == is_decisive(earlier, latest)
+  claim if result is some(settlement) {
+    agree(settlement.earlier.candidate, settlement.later.candidate)
+      and settlement.earlier.is_from(earlier)
+      and settlement.later.is_from(latest)
+  }
+
+  if is_torn(earlier, [latest]) { return none }
+  more_precise(
+    more_precise(
+      agreement(earlier, earlier.a, latest, latest.a),
+      agreement(earlier, earlier.a, latest, latest.b),
+    ),
+    more_precise(
+      agreement(earlier, earlier.b, latest, latest.a),
+      agreement(earlier, earlier.b, latest, latest.b),
+    ),
+  )
 }
 
 // Returns whether the other passes support both sides of this one, and so can't tell which is real.
@@ -66,8 +107,39 @@ fn agreement(earlier: Pass, first: Candidate, later: Pass, second: Candidate) ->
   }
 }
 
-fn keep_better(edit best: Settlement?, take offered: Settlement?) {
-  settlement = offered else return
-  if best is some(kept) and kept.position().radius <= settlement.position().radius { return }
-  best = settlement
+fn more_precise(first: Settlement?, second: Settlement?) -> Settlement? {
+  kept = first else return second
+  offered = second else return first
+  if offered.position().radius < kept.position().radius { second } else { first }
+}
+
+// Say that each pass has a real candidate, clear of its mirror, and that the real ones agree. Then
+// wherever the mirrors fall, the alert doesn't settle at one of them.
+pub proof fn never_settles_at_a_mirror(
+  earlier: [Pass],
+  real: [Candidate],
+  latest: Pass,
+  real_latest: Candidate,
+) {
+  require real.size == earlier.size
+  require latest.has(real_latest) and not agree(latest.a, latest.b)
+  require every i, pass in earlier { pass.has(real[i]) and not agree(pass.a, pass.b) }
+  require every candidate in real { agree(candidate, real_latest) }
+  claim if settle(earlier, latest) is some(settlement) {
+    settlement.position() == real_latest or real.has(settlement.position())
+  }
+
+  settlement = settle(earlier, latest) else return
+  first = settlement.earlier.candidate
+  second = settlement.later.candidate
+  index = earlier.find_where(pass => settlement.earlier.is_from(pass) and is_decisive(pass, latest))
+    else return
+  pass = earlier[index]
+  geometry.agreement_is_mutual(first, second)
+  geometry.agreement_is_mutual(real[index], real_latest)
+  prove pass.has(real[index]) and agree(real[index], real_latest)
+  prove is_supported(real[index], [latest]) and is_supported(first, [latest])
+  prove first == real[index]
+  prove is_supported(real_latest, earlier) and is_supported(second, earlier)
+  prove second == real_latest
 }

@@ -16,23 +16,20 @@ const mean_earth_radius = 6_371_008.8
 
 // Returns whether the two candidates lie within the sum of their error radii.
 pub fn agree(a: Candidate, b: Candidate) -> Bool {
-  claim result == (distance(a.center, b.center) <= a.radius + b.radius)
-
-  distance(a.center, b.center) - a.radius <= b.radius
+  distance(a.center, b.center) <= F64(a.radius) + F64(b.radius)
 }
 
-// Returns the great-circle distance, by the haversine formula. It's rounded up, so that rounding
-// never makes two candidates agree.
-pub fn distance(a: Point, b: Point) -> Meters {
-  north = radians(b.latitude - a.latitude)
-  east = radians(b.longitude - a.longitude)
+pub proof fn agreement_is_mutual(a: Candidate, b: Candidate) { claim agree(a, b) == agree(b, a) }
+
+// Returns the great-circle distance in meters, by the haversine formula.
+pub fn distance(a: Point, b: Point) -> F64 {
+  north = radians((b.latitude - a.latitude).abs())
+  east = radians((b.longitude - a.longitude).abs())
   narrowing = radians(a.latitude).cos() * radians(b.latitude).cos()
 
   // For opposite points, rounding can take the sum just past 1, where asin has no value.
   haversine_of_angle = min(haversine(north) + narrowing * haversine(east), 1.0)
-  angle = 2.0 * haversine_of_angle.sqrt().asin()
-  (angle * mean_earth_radius).ceil().to_int(0, Int.max_value())
-    else panic("a distance on the Earth is finite and not negative")
+  2.0 * haversine_of_angle.sqrt().asin() * mean_earth_radius
 }
 
 fn haversine(angle: F64) -> F64 { (angle / 2.0).sin().powi(2) }

@@ -1,7 +1,9 @@
 fn at(latitude: Latitude, longitude: Longitude) -> Point { Point { latitude, longitude } }
 
+fn whole_meters(a: Point, b: Point) -> Int? { distance(a, b).ceil().to_int() }
+
 // A degree of a great circle is 111,195.08 m.
-test distance {
+test whole_meters {
   at(57, -3), at(57, -3)       => 0
   at(0, 0), at(1, 0)           => 111_196
   at(0, 0), at(0, 1)           => 111_196
@@ -22,13 +24,13 @@ test "a distance matches the straight line through the Earth" (a: Point, b: Poin
   [ax, ay, az] = unit_vector(a)
   [bx, by, bz] = unit_vector(b)
   chord = 6_371_008.8 * ((ax - bx).powi(2) + (ay - by).powi(2) + (az - bz).powi(2)).sqrt()
-  chord_of_distance = 2.0 * 6_371_008.8 * (F64(distance(a, b)) / (2.0 * 6_371_008.8)).sin()
-  expect -0.001 <= chord_of_distance - chord <= 1.001
+  chord_of_distance = 2.0 * 6_371_008.8 * (distance(a, b) / (2.0 * 6_371_008.8)).sin()
+  expect (chord_of_distance - chord).abs() <= 0.001
 }
 
 test "opposite points are half the Earth apart" (point: Point) {
   longitude = if point.longitude > 0 { point.longitude - 180 } else { point.longitude + 180 }
-  expect distance(point, at(-point.latitude, longitude)) == 20_015_115
+  expect whole_meters(point, at(-point.latitude, longitude)) == 20_015_115
 }
 
 test "candidates agree up to the sum of their radii, and not a meter further" {
