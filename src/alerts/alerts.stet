@@ -1,6 +1,7 @@
 // The set of alerts, and the changes that it allows.
 pub module
 
+import geometry
 import ./passes { Name, Pass, PassId }
 import ./settling { Settlement }
 
@@ -27,6 +28,55 @@ pub type Alerts {
   open_by_beacon: Map<Name, Size> = Map(),
   places: Map<PassId, Place> = Map(),
 }
+  claim every index, alert in @all { alert.id == index + 1 and is_sound(alert) }
+
+  // The indexes list exactly the open alerts, and exactly the passes.
+  claim every index, alert in @all {
+    if alert.is_open() { @open_by_beacon.get(alert.beacon) == index }
+  }
+  claim every beacon, index in @open_by_beacon {
+    index < @all.size and @all[index].beacon == beacon and @all[index].is_open()
+  }
+  claim every index, alert in @all {
+    every at, pass in alert.passes {
+      @places.get(pass.id) is some(place) and place.alert == index and place.pass == at
+    }
+  }
+  claim every id, place in @places {
+    place.alert < @all.size
+      and place.pass < @all[place.alert].passes.size
+      and @all[place.alert].passes[place.pass].id == id
+  }
+
+  claim every method {
+    (old @all).size <= @all.size and every index, was in old @all { is_kept(was, @all[index]) }
+  }
+
+// An alert has only its own beacon's passes. If it's settled, two different ones of them agree.
+pub spec fn is_sound(alert: Alert) -> Bool {
+  (every pass in alert.passes { pass.id.beacon == alert.beacon })
+    and if alert.settlement is some(settlement) {
+      settlement.earlier.pass != settlement.later.pass
+        and geometry.agree(settlement.earlier.candidate, settlement.later.candidate)
+        and (any pass in alert.passes { settlement.earlier.is_from(pass) })
+        and (any pass in alert.passes { settlement.later.is_from(pass) })
+    }
+}
+
+// No pass is lost, a settlement never changes, and nothing about a closed alert does.
+pub spec fn is_kept(was: Alert, now: Alert) -> Bool {
+  now.beacon == was.beacon
+    and was.passes.size <= now.passes.size
+    and now.passes[..was.passes.size] == was.passes
+    and (was.is_ambiguous() or now.settlement == was.settlement)
+    and (was.is_open() or now == was)
+}
+
+pub spec fn Alerts.has_pass(self, id: PassId) -> Bool {
+  any alert in @all {
+    any pass in alert.passes { pass.id == id }
+  }
+}
 
 pub fn Alerts.new() -> Alerts { Alerts {} }
 
@@ -44,6 +94,20 @@ pub fn Alerts.find_pass(self, id: PassId) -> (AlertId, Pass)? {
 
 // Returns the change that records this pass, or none if it's been recorded already.
 pub fn Alerts.plan_pass(self, pass: Pass) -> Change? {
+  claim (result is none) == @has_pass(pass.id)
+  claim if result is some(change) {
+    @allows(change) and change is :add_pass(added, _) and added == pass
+  }
+
+  // A new pass settles its beacon's ambiguous alert whenever the rule for settling says so.
+  claim if result is some(:add_pass(_, settlement)) {
+    every alert in @all {
+      if alert.is_open() and alert.is_ambiguous() and alert.beacon == pass.id.beacon {
+        settlement == settling.settle(alert.passes, pass)
+      }
+    }
+  }
+
   if @places.has(pass.id) { return none }
   index = @open_by_beacon.get(pass.id.beacon) else return :add_pass(pass, none)
   alert = @all[index]
@@ -52,6 +116,8 @@ pub fn Alerts.plan_pass(self, pass: Pass) -> Change? {
 
 // Returns the change that closes this alert, or none if there's no such open alert.
 pub fn Alerts.plan_closure(self, id: AlertId, now: Moment) -> Change? {
+  claim if result is some(change) { @allows(change) }
+
   if @is_open(id) { :close(id, now) } else { none }
 }
 
@@ -72,7 +138,25 @@ fn Alerts.may_settle(self, pass: Pass, settlement: Settlement) -> Bool {
 }
 
 pub fn Alerts.apply(edit self, change: Change) {
-  require @allows(change)
+  proved require @allows(change)
+  claim if change is :add_pass(pass, settlement) {
+    any alert in @all {
+      alert.is_open()
+        and alert.beacon == pass.id.beacon
+        and alert.passes.last() == pass
+        and (settlement is none or alert.settlement == settlement)
+    }
+  }
+
+  claim if change is :close(id, at) { @all[id - 1].closed_at == at }
+
+  // No other alert changes.
+  claim every was in old @all {
+    @all[was.id - 1] == was or match change {
+      :add_pass(pass, _) => was.beacon == pass.id.beacon
+      :close(id, _) => was.id == id
+    }
+  }
 
   match change {
     :add_pass(pass, settlement) => {
@@ -94,4 +178,18 @@ pub fn Alerts.apply(edit self, change: Change) {
       _ = @open_by_beacon.swap_remove(alert.beacon)
     }
   }
+}
+
+pub proof fn one_open_alert_per_beacon(alerts: Alerts) {
+  claim every i, a in alerts.all {
+    every j, b in alerts.all {
+      if a.beacon == b.beacon and a.is_open() and b.is_open() { i == j }
+    }
+  }
+}
+
+pub proof fn no_pass_is_recorded_twice(alerts: Alerts, i: Size, p: Size, j: Size, q: Size) {
+  require i < alerts.all.size and p < alerts.all[i].passes.size
+  require j < alerts.all.size and q < alerts.all[j].passes.size
+  claim if alerts.all[i].passes[p].id == alerts.all[j].passes[q].id { i == j and p == q }
 }

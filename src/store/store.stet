@@ -60,6 +60,8 @@ type Draft { alerts: Alerts, unlogged: Record = Record {} }
 
 // Makes the change if there is one, and returns whether there was.
 fn Draft.make(edit self, planned: Change?) -> Bool {
+  proved require if planned is some(change) { @alerts.allows(change) }
+
   change = planned else return false
   @alerts.apply(change)
   @unlogged.changes.push(change)
