@@ -2,10 +2,11 @@ stet 55 sha384:26ddffcae810c9e652173bd82c143449b901fbec22662ef3d37be99e9c436ea6b
 
 // All that this program may access. If its code needs more, stet check says what to add.
 limits src/main.stet
-  may run nothing
   may read args
   may edit $--data, data
+  only src/store/ may use files except files.read
 
+// Each layer imports only those listed above it, and none of them can import the command in src/.
 folder src/geometry restricted
 folder src/alerts restricted
 folder src/store trusted

@@ -19,6 +19,9 @@ data Record { changes: List<Change> = [] }
 
 Record is Bytes { is_saved = true }
 
+// So no pass, however odd, can leave the log unreadable.
+claim every record: Record { bytes.try_decode<Record>(bytes.encode(record)) == record }
+
 pub table Problem | message: Str {
   no_store        | "no passes have been ingested into this folder"
   not_safe        | "the log can't be made safe from a power cut until the disk has room"
