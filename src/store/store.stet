@@ -55,7 +55,8 @@ pub fn load(folder: Path) -> Alerts {
 
 // A mistyped folder mustn't look like a store in which nobody is in distress.
 fn check_exists(folder: Path) {
-  if not io.exists("{folder}/{log_name}.0") { fail Problem.no_store }
+  has_log = io.exists("{folder}/{log_name}.0") or io.exists("{folder}/{log_name}.1")
+  if not has_log { fail Problem.no_store }
 }
 
 // The alerts, with the changes to them that haven't been logged yet.

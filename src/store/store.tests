@@ -69,6 +69,12 @@ test "only an ingest creates a store" {
   expect close(folder, 1, Clock.now()) fails Problem.no_store
 }
 
+test "a store that has lost its log file is damaged, and not missing" {
+  _ = ingest("data", [sample(1)])
+  io.remove("data/alerts.0")
+  expect load("data") fails error.Error { cause: :damaged, .. }
+}
+
 fn append_to_log(record: [u8]) {
   var log = wal.open_blocking("data", log_name, _ => true)
   log.append(record)
