@@ -24,3 +24,20 @@
 5. A power cut never loses an acknowledged pass or closure, and never records one twice.
 6. After a restart every alert is exactly as it was. One that was printed as settled comes back
    settled, at the same position.
+
+## Other rules
+- "Later" means fed later. A pass's time is only shown, and passes never expire.
+- Distances are great circles on a sphere of the Earth's mean radius, within about 0.5% of the true
+  ones. Angles are rounded to six places. Candidates exactly the sum of their radii apart agree.
+- Of several pairs that could settle an alert, the one with the smallest radius wins. If a pair's
+  radii are equal, the position is the later pass's candidate.
+- A pass that comes again with its candidates swapped is a plain repeat.
+- Names are shown in upper case. Blank lines and unknown fields in a pass file are ignored.
+- Alerts are numbered from 1 as they open, and listed in that order. A number is never reused.
+- An ambiguous alert can be closed. Closing an alert again succeeds, and keeps the first time.
+- Only `ingest` creates a store. Other commands fail without one, so that a mistyped folder doesn't
+  look like a quiet day. Every command needs to be able to write to the folder.
+- Nothing is ever erased, and each command replays the whole log. For a million passes that takes
+  about a second and 700 MB of memory.
+- A log whose end was cut off, as by an unfinished copy, looks like one after a power cut. Its partial
+  last record is dropped with a warning, and kept in alerts.torn.
