@@ -50,7 +50,9 @@ whose own candidates agree, as they do near the ground track, has just one side.
 
 Proved, of the alerts that the program holds:
 - A settled alert has two different passes with candidates that agree, and its position is one of
-  those two. A new pass settles an ambiguous alert exactly when the rule above says so.
+  those two.
+- A new pass does settle an ambiguous alert if it agrees with an earlier pass in one place, its mirror
+  agrees with no earlier candidate, and it doesn't agree with that pass's mirror.
 - If each pass has a true candidate that's clear of its mirror, and the true ones agree, the position
   is never a mirror, wherever the mirrors fall.
 - One beacon never has two open alerts, and no pass is recorded twice.
@@ -63,7 +65,8 @@ only tested. So are:
 - that a pass is synced before it's printed, that an ingest is kept whole or not at all through a
   kill, a power cut or a failing disk, and that every alert comes back as it was;
 - that feeding a pass again leaves the output unchanged, and that commands take turns;
-- reading pass files, choosing among several pairs that agree, and all that's printed.
+- reading pass files, passes near the ground track, choosing among several pairs that agree, and all
+  that's printed.
 
 At each start, every change in the log is checked against the rules, and a damaged log is refused.
 

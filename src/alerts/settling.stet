@@ -143,3 +143,25 @@ pub proof fn never_settles_at_a_mirror(
   prove is_supported(real_latest, earlier) and is_supported(second, earlier)
   prove second == real_latest
 }
+
+// A rescue isn't held up: if two passes agree in one place, and neither mirror finds support, the
+// alert is settled. This doesn't use the rule's own helpers, so a slip in those can't hide here.
+pub proof fn settles_when_only_one_side_agrees(
+  earlier: [Pass],
+  pass: Pass,
+  mirror: Candidate,
+  latest: Pass,
+  latest_mirror: Candidate,
+) {
+  require earlier.has(pass) and pass.has(mirror) and latest.has(latest_mirror)
+  require agree(pass.a, latest.a)
+    or agree(pass.a, latest.b)
+    or agree(pass.b, latest.a)
+    or agree(pass.b, latest.b)
+  require not agree(mirror, latest.a) and not agree(mirror, latest.b)
+  require every other in earlier {
+    not agree(latest_mirror, other.a) and not agree(latest_mirror, other.b)
+  }
+
+  claim settle(earlier, latest) is not none
+}
