@@ -1,20 +1,28 @@
 // These tests run the real main on a simulated machine.
+import geometry { Degrees }
 import system { FakeDisk, FakeEnv, FakeStdout }
 import server/scenarios {
   CommandResult, check_all_or_nothing, check_concurrent, main_host, power_loss, read_file_bytes,
   run_command, set_disk_fault, start_command, wait, write_file,
 }
 
+const first_example: [u8] = embed "../examples/first.jsonl"
+const second_example: [u8] = embed "../examples/second.jsonl"
+
 // A line of a pass file, whose candidates are on the equator at these longitudes.
 fn line(beacon: Str, pass: Str, a: Int, b: Int) -> Text {
+  line_of(beacon, pass, at(0, Degrees(a)), at(0, Degrees(b)))
+}
+
+fn line_of(beacon: Str, pass: Str, a: Str, b: Str) -> Text {
   """
-    \{"beacon":"{beacon}","pass":"{pass}","time":"2027-01-07T09:15:00Z","a":{at(a)},"b":{at(b)}}
+    \{"beacon":"{beacon}","pass":"{pass}","time":"2027-01-07T09:15:00Z","a":{a},"b":{b}}
 
     """
 }
 
-fn at(longitude: Int) -> Text {
-  `{"lat":0,"lon":LON,"radius_m":5000}`.replace("LON", "{longitude}")
+fn at(latitude: Degrees, longitude: Degrees, radius: Int = 5000) -> Text {
+  "\{\"lat\":{latitude},\"lon\":{longitude},\"radius_m\":{radius}}"
 }
 
 // The file `first` opens alerts for B1 and B2, and `second` settles B1's and opens one for B3.
@@ -72,6 +80,59 @@ test "an ingest acknowledges each pass, and shows its alert" with scenarios {
         + settled_1
         + ambiguous_3,
     }
+  })
+}
+
+test "the README's example prints what it says" with scenarios {
+  with_tool(() => {
+    write_file("first", first_example)
+    write_file("second", second_example)
+    _ = run_command("ingest first")
+    expect run_command("ambiguous").stdout == """
+      alert 1, beacon ADCD0228C500401: open, ambiguous, 1 pass
+        candidate 57.512000, -9.204000 within 5000 m (pass S11-48213)
+        candidate 58.930000, 3.871000 within 5000 m (pass S11-48213)
+
+      """
+
+    _ = run_command("ingest second")
+    expect run_command("open").stdout == """
+      alert 1, beacon ADCD0228C500401: open, settled, 2 passes
+        settled at 57.538000, -9.161000 within 4000 m (passes S11-48213 and S13-30977 agree)
+
+      """
+  })
+}
+
+// The earlier pass is the more precise, and every number differs, so none can stand in for another.
+test "positions south and west keep their signs, even within a degree of zero" with scenarios {
+  with_tool(() => {
+    write_file(
+      "south",
+      line_of("B1", "P1", at(-7.25, 12, 6000), at(-0.5, -0.000001, 3000))
+        + line_of("B1", "P2", at(-0.52, 0.01, 4000), at(-89.999999, -180, 7000)),
+    )
+    summary = """
+      alert 1, beacon B1: open, settled, 2 passes
+        settled at -0.500000, -0.000001 within 3000 m (passes P1 and P2 agree)
+
+      """
+
+    expect run_command("ingest south").stdout.ends_with(summary)
+    expect run_command("open").stdout == summary
+    expect run_command("history 1").stdout == """
+      alert 1, beacon B1: open, settled, 2 passes
+        pass P1 at 2027-01-07T09:15:00.000Z
+          candidate -7.250000, 12.000000 within 6000 m
+          candidate -0.500000, -0.000001 within 3000 m
+        pass P2 at 2027-01-07T09:15:00.000Z
+          candidate -0.520000, 0.010000 within 4000 m
+          candidate -89.999999, -180.000000 within 7000 m
+        settled at -0.500000, -0.000001 within 3000 m (passes P1 and P2 agree)
+
+      """
+
+    expect run_command("close 1").stdout == summary.replace("open", "closed")
   })
 }
 

@@ -1,11 +1,13 @@
-// Passes for tests. Their candidates lie along the equator, so that distances are easy to see.
-import geometry { Candidate, Longitude, Point }
+// Passes and candidates for tests.
+import geometry { Candidate, Latitude, Longitude, Point }
 import ./passes { Name, Pass, PassId }
 
-// A degree is about 111 km.
-pub fn spot(longitude: Longitude, kilometers: u16 = 5) -> Candidate {
-  Candidate { center: Point { latitude: 0, longitude }, radius: Int(kilometers) * 1000 }
+pub fn at(latitude: Latitude, longitude: Longitude, kilometers: u16 = 5) -> Candidate {
+  Candidate { center: Point { latitude, longitude }, radius: Int(kilometers) * 1000 }
 }
+
+// On the equator distances are easy to see, since a degree is about 111 km.
+pub fn spot(longitude: Longitude, kilometers: u16 = 5) -> Candidate { at(0, longitude, kilometers) }
 
 pub fn pass(name: Name, a: Candidate, b: Candidate, beacon: Name = "B1") -> Pass {
   Pass { id: PassId { beacon, name }, time: Moment.epoch(), a, b }

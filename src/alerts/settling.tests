@@ -1,4 +1,5 @@
-import ./samples { pass, spot }
+import geometry { Degrees, Point }
+import ./samples { at, pass, spot }
 
 // Returns where the last of these passes settles the alert.
 fn position_after(pairs: [(Candidate, Candidate)]) -> Candidate? {
@@ -54,6 +55,57 @@ test "a pass right over the beacon has one side" {
   expect position_after([(spot(0), spot(10)), overhead]) == spot(-0.01, 4)
 }
 
+test "candidates that differ only in latitude are different places" {
+  first = (at(57, -9), at(-57, -9))
+  expect position_after([first, (at(58, -9), at(-58, -9))]) is none
+  expect position_after([first, (at(58, -9), at(-57.05, -9))]) == at(-57.05, -9)
+}
+
+// Half a degree of longitude is 9.7 km at 80 degrees, and 10.6 km at 79.
+test "longitudes that are too far apart elsewhere agree near a pole" {
+  latitude: Degrees = each(80, -80, 79, -79, 0)
+  passes = [(at(latitude, 10), at(latitude, 40)), (at(latitude, 10.5), at(latitude, -40))]
+  expect position_after(passes) == if latitude.abs() == 80 { at(latitude, 10.5) } else { none }
+}
+
+test "passes agree across the date line, and across a pole" {
+  expect position_after([(at(-17, 179.98), at(-15, 170)), (at(-19, -170), at(-17, -179.98))])
+    == at(-17, -179.98)
+  expect position_after([(at(89.97, 10), at(80, 10)), (at(89.97, -170), at(80, -170))])
+    == at(89.97, -170)
+}
+
+// Returns the candidate that's this far along a great circle. It works with vectors, and so shares
+// nothing with the distance that the rule uses.
+fn travel(start: Point, bearing: Int, meters: Int) -> Candidate {
+  latitude = F64(start.latitude).to_radians()
+  heading = F64(bearing).to_radians()
+  angle = F64(meters) / 6_371_008.8
+  north = angle.sin() * heading.cos()
+  x = angle.cos() * latitude.cos() - north * latitude.sin()
+  y = angle.sin() * heading.sin()
+  z = angle.cos() * latitude.sin() + north * latitude.cos()
+  longitude = (F64(start.longitude) + y.atan2(x).to_degrees() + 540.0) % 360.0 - 180.0
+  at(rounded(z.atan2(x.hypot(y)).to_degrees()), rounded(longitude))
+}
+
+fn rounded(angle: F64) -> Degrees {
+  Degrees.from_float(angle, :half_even) else panic("an angle is at most 180 degrees")
+}
+
+type Bearing = Int where 0 <= it < 360
+
+test "anywhere on Earth, passes settle just inside the sum of their radii, and not outside" (
+  beacon: Point,
+  bearing: Bearing,
+) {
+  first = (travel(beacon, bearing, 0), travel(beacon, bearing + 90, 900_000))
+  mirror = travel(beacon, bearing - 90, 900_000)
+  inside = travel(beacon, bearing, 9_999)
+  expect position_after([first, (mirror, inside)]) == inside
+  expect position_after([first, (mirror, travel(beacon, bearing, 10_001))]) is none
+}
+
 // The beacon is at longitude 0, within each true candidate's radius. The mirrors are in few places,
 // so they often agree with each other.
 type Miss = Int where -4 <= it <= 4
@@ -63,8 +115,8 @@ data Sighting { miss: Miss, mirror: MirrorLongitude, is_mirror_first: Bool }
 test "an alert never settles at a mirror" (first: Sighting, rest: List<Sighting>) {
   var pairs = List<(Candidate, Candidate)>()
   for sighting in [first] + rest {
-    real = spot(geometry.Degrees.units(sighting.miss * 10_000))
-    mirror = spot(geometry.Degrees(sighting.mirror))
+    real = spot(Degrees.units(sighting.miss * 10_000))
+    mirror = spot(Degrees(sighting.mirror))
     pairs.push(if sighting.is_mirror_first { (mirror, real) } else { (real, mirror) })
 
     position = position_after(pairs)
