@@ -24,6 +24,8 @@
 5. A power cut never loses an acknowledged pass or closure, and never records one twice.
 6. After a restart every alert is exactly as it was. One that was printed as settled comes back
    settled, at the same position.
+7. Which of a pass's candidates is `a` and which is `b` never decides whether or where an alert
+   settles. They're only listed in that order.
 
 ## Other rules
 - "Later" means fed later. A pass's time is only shown, and passes never expire.
@@ -31,6 +33,8 @@
   ones. Angles are rounded to six places. Candidates exactly the sum of their radii apart agree.
 - Of several pairs that could settle an alert, the one with the smallest radius wins. If a pair's
   radii are equal, the position is the later pass's candidate.
+- If pairs tie for the smallest radius, the earlier pass that was fed first wins. Among its pairs the
+  closest wins, to the meter, then the one whose position is furthest south, and then furthest west.
 - A pass that comes again with its candidates swapped is a plain repeat.
 - Names are shown in upper case. Blank lines and unknown fields in a pass file are ignored.
 - Alerts are numbered from 1 as they open, and listed in that order. A number is never reused.

@@ -1,7 +1,7 @@
 // The rule that decides which candidate is the beacon's true position.
 pub module
 
-import geometry { Candidate, agree }
+import geometry { Candidate, Meters, agree }
 import ./passes { Name, Pass }
 
 // A candidate, and the name of the pass that gave it.
@@ -32,7 +32,8 @@ pub fn Settlement.is_borne_out(self, earlier: [Pass], latest: Pass) -> Bool {
 }
 
 // Returns how the latest pass settles an alert that the earlier ones left ambiguous, or none if it
-// doesn't. If several pairs would do, it takes the one with the most precise position.
+// doesn't. If several pairs would do, it takes the one with the most precise position. A tie goes
+// to the pass that was fed first, and within that pass to the lowest `rank`.
 pub fn settle(earlier: [Pass], latest: Pass) -> Settlement? {
   claim if result is some(settlement) { settlement.is_borne_out(earlier, latest) }
   claim if result is some(settlement) {
@@ -77,12 +78,12 @@ fn settle_pair(earlier: Pass, latest: Pass) -> Settlement? {
   }
 
   if is_torn(earlier, [latest]) { return none }
-  more_precise(
-    more_precise(
+  lower_ranked(
+    lower_ranked(
       agreement(earlier, earlier.a, latest, latest.a),
       agreement(earlier, earlier.a, latest, latest.b),
     ),
-    more_precise(
+    lower_ranked(
       agreement(earlier, earlier.b, latest, latest.a),
       agreement(earlier, earlier.b, latest, latest.b),
     ),
@@ -111,6 +112,19 @@ fn more_precise(first: Settlement?, second: Settlement?) -> Settlement? {
   kept = first else return second
   offered = second else return first
   if offered.position().radius < kept.position().radius { second } else { first }
+}
+
+fn lower_ranked(first: Settlement?, second: Settlement?) -> Settlement? {
+  kept = first else return second
+  offered = second else return first
+  if offered.rank() < kept.rank() { second } else { first }
+}
+
+// Orders the ways in which two passes agree: the most precise first, then the closest, and then by
+// place. No two of them rank the same, so it can't matter which candidate a pass gave first.
+fn Settlement.rank(self) -> (Meters, Int, Candidate, Candidate, Candidate) {
+  gap = geometry.distance(@earlier.candidate.center, @later.candidate.center).round()
+  (@position().radius, gap.to_int_clamped(), @position(), @earlier.candidate, @later.candidate)
 }
 
 // Say that each pass has a real candidate, clear of its mirror, and that the real ones agree. Then

@@ -55,6 +55,63 @@ test "a pass right over the beacon has one side" {
   expect position_after([(spot(0), spot(10)), overhead]) == spot(-0.01, 4)
 }
 
+fn either_way(a: Candidate, b: Candidate) -> (Candidate, Candidate) { each((a, b), (b, a)) }
+
+test "of two pairs with the same smallest radius, the closer one wins" {
+  first = either_way(at(57, -9, 20), at(57, -8.5, 20))
+  second = either_way(at(57, -8.5, 30), at(50, -30, 30))
+  expect position_after([first, second]) == at(57, -8.5, 20)
+}
+
+test "a smaller radius beats a closer pair" {
+  first = either_way(at(57, -9, 19), at(57, -8.5, 20))
+  second = either_way(at(57, -8.5, 30), at(50, -30, 30))
+  expect position_after([first, second]) == at(57, -9, 19)
+}
+
+test "of two pairs that are as close too, the southern position wins, and then the western" {
+  wide = either_way(at(57, -9, 30), at(50, -30, 30))
+  south = at(56.9, -9, 20)
+  west = at(57, -9.1, 20)
+  (winner, loser) = each((south, at(57.1, -9, 20)), (west, at(57, -8.9, 20)))
+  tied = either_way(winner, loser)
+  expect position_after([tied, wide]) == winner
+  expect position_after([wide, tied]) == winner
+}
+
+test "of two earlier passes that are as precise, the one fed first wins, even if it's further" {
+  far = either_way(at(57.11, -9), at(57, 3))
+  near = either_way(at(56.99, -9), at(57, -20))
+  latest = either_way(at(57, -9, 10), at(50, -30, 10))
+  expect position_after([far, near]) is none
+  expect position_after([far, near, latest]) == at(57.11, -9)
+}
+
+// These candidates are 11 km apart or more, on a small grid, so that they often agree and tie.
+type Cell = Int where -1 <= it <= 1
+data Crowded { north: Cell, east: Cell, is_wide: Bool }
+data CrowdedPass { a: Crowded, b: Crowded, is_swapped: Bool }
+
+fn Crowded.candidate(self) -> Candidate {
+  latitude = Degrees.units(57_000_000 + @north * 100_000)
+  at(latitude, Degrees.units(@east * 200_000), if @is_wide { 12 } else { 4 })
+}
+
+test "the order of a pass's candidates means nothing" (
+  first: CrowdedPass,
+  second: CrowdedPass,
+  third: CrowdedPass,
+) {
+  var given = List<Pass>(), swapped = List<Pass>()
+  for index, crowded in [first, second, third] {
+    fed = pass("P{index}", crowded.a.candidate(), crowded.b.candidate())
+    other = if crowded.is_swapped { Pass { ..fed, a: fed.b, b: fed.a } } else { fed }
+    expect settle(given, fed) == settle(swapped, other)
+    given.push(fed)
+    swapped.push(other)
+  }
+}
+
 test "candidates that differ only in latitude are different places" {
   first = (at(57, -9), at(-57, -9))
   expect position_after([first, (at(58, -9), at(-58, -9))]) is none

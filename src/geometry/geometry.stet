@@ -12,6 +12,10 @@ pub data Point { latitude: Latitude, longitude: Longitude }
 // A place where a beacon may be: anywhere within `radius` of `center`.
 pub data Candidate { center: Point, radius: Meters }
 
+// From south to north, and then from west to east.
+pub Point is Ordered
+pub Candidate is Ordered
+
 const mean_earth_radius = 6_371_008.8
 
 // Returns whether the two candidates lie within the sum of their error radii.
