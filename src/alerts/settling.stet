@@ -45,6 +45,8 @@ pub fn settle(earlier: [Pass], latest: Pass) -> Settlement? {
   claim (result is none)
     == (is_torn(latest, earlier) or every pass in earlier { not is_decisive(pass, latest) })
 
+  claim if result is some(settlement) { is_first_most_precise(settlement, earlier, latest) }
+
   if is_torn(latest, earlier) { return none }
 
   var best: Settlement? = none
@@ -58,6 +60,10 @@ pub fn settle(earlier: [Pass], latest: Pass) -> Settlement? {
         }
     }
 
+    invariant if best is some(settlement) {
+      is_first_most_precise(settlement, earlier[..index], latest)
+    }
+
     best = more_precise(best, settle_pair(pass, latest))
   }
 
@@ -69,12 +75,35 @@ spec fn is_decisive(pass: Pass, latest: Pass) -> Bool {
   (is_supported(pass.a, [latest]) or is_supported(pass.b, [latest])) and not is_torn(pass, [latest])
 }
 
+// No earlier pass offers a smaller radius, and none that was fed before the winner offers the same.
+spec fn is_first_most_precise(settlement: Settlement, earlier: [Pass], latest: Pass) -> Bool {
+  any winner, pass in earlier {
+    settle_pair(pass, latest) == settlement and every index, other in earlier {
+      if settle_pair(other, latest) is some(rival) {
+        settlement.position().radius < rival.position().radius
+          or (settlement.position().radius == rival.position().radius and winner <= index)
+      }
+    }
+  }
+}
+
 fn settle_pair(earlier: Pass, latest: Pass) -> Settlement? {
   claim (result is not none) == is_decisive(earlier, latest)
   claim if result is some(settlement) {
     agree(settlement.earlier.candidate, settlement.later.candidate)
       and settlement.earlier.is_from(earlier)
       and settlement.later.is_from(latest)
+  }
+
+  // No pair of their candidates that agree ranks lower.
+  claim if result is some(settlement) {
+    every first in [earlier.a, earlier.b] {
+      every second in [latest.a, latest.b] {
+        if agreement(earlier, first, latest, second) is some(rival) {
+          settlement.rank() <= rival.rank()
+        }
+      }
+    }
   }
 
   if is_torn(earlier, [latest]) { return none }
@@ -178,4 +207,75 @@ pub proof fn settles_when_only_one_side_agrees(
   }
 
   claim settle(earlier, latest) is not none
+}
+
+// The position is as precise as any candidate that could have settled the alert.
+pub proof fn settles_at_the_smallest_radius(
+  earlier: [Pass],
+  pass: Pass,
+  first: Candidate,
+  latest: Pass,
+  second: Candidate,
+) {
+  require earlier.has(pass) and is_decisive(pass, latest)
+  require pass.has(first) and latest.has(second) and agree(first, second)
+  claim if settle(earlier, latest) is some(settlement) {
+    settlement.position().radius <= min(first.radius, second.radius)
+  }
+
+  pair_has_the_smallest_radius(pass, first, latest, second)
+}
+
+proof fn pair_has_the_smallest_radius(
+  earlier: Pass,
+  first: Candidate,
+  latest: Pass,
+  second: Candidate,
+) {
+  require earlier.has(first) and latest.has(second) and agree(first, second)
+  claim if settle_pair(earlier, latest) is some(settlement) {
+    settlement.position().radius <= min(first.radius, second.radius)
+  }
+
+  settlement = settle_pair(earlier, latest) else return
+  rival = agreement(earlier, first, latest, second) else return
+  prove settlement.rank() <= rival.rank()
+}
+
+// Swapping the candidates of any of the passes changes nothing about the settlement.
+pub proof fn order_of_candidates_is_ignored(
+  earlier: [Pass],
+  latest: Pass,
+  swapped: [Pass],
+  swapped_latest: Pass,
+) {
+  require swapped.size == earlier.size and latest.is_same_report(swapped_latest)
+  require every i, pass in earlier { pass.is_same_report(swapped[i]) }
+  claim settle(earlier, latest) == settle(swapped, swapped_latest)
+
+  prove every i, pass in earlier {
+    settle_pair(pass, latest) == settle_pair(swapped[i], swapped_latest)
+  } by {
+    pair_ignores_order(pass, latest, swapped[i], swapped_latest)
+  }
+
+  geometry.agreement_is_mutual(latest.a, latest.b)
+  prove is_supported(latest.a, earlier) == is_supported(latest.a, swapped)
+  prove is_supported(latest.b, earlier) == is_supported(latest.b, swapped)
+  prove is_torn(latest, earlier) == is_torn(swapped_latest, swapped)
+}
+
+proof fn pair_ignores_order(earlier: Pass, latest: Pass, swapped: Pass, swapped_latest: Pass) {
+  require earlier.is_same_report(swapped) and latest.is_same_report(swapped_latest)
+  claim settle_pair(earlier, latest) == settle_pair(swapped, swapped_latest)
+
+  geometry.agreement_is_mutual(earlier.a, earlier.b)
+  prove is_decisive(earlier, latest) == is_decisive(swapped, swapped_latest)
+  one = settle_pair(earlier, latest) else return
+  other = settle_pair(swapped, swapped_latest) else return
+  prove agreement(earlier, other.earlier.candidate, latest, other.later.candidate) == other
+  prove agreement(swapped, one.earlier.candidate, swapped_latest, one.later.candidate) == one
+  prove one.rank() <= other.rank()
+  prove other.rank() <= one.rank()
+  prove one.rank() == other.rank()
 }
