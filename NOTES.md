@@ -4,6 +4,11 @@
 - **What if the mirrors agree too?** SPEC.md settles an alert "only when" two candidates agree, but
   two passes on nearly the same ground track agree about both sides. Settling then would send a team
   to the mirror half of the time, so the alert stays ambiguous until a pass tells the sides apart.
+- **What if only the mirrors agree?** Take a pass at (57, -9) and (57, -1), and one at (57, -9.3) and
+  (57, -1.05) after the beacon has moved west, all within 5000 m. The alert settles at the mirror,
+  (57, -1.05), and stays there. A beacon that's really there gives the same passes, so no rule can
+  tell. Should an alert be flagged when later passes disagree with its position? Today only its
+  history shows that.
 - **What makes two passes the same?** SPEC.md gives no file format. Here each pass has a name, such
   as its satellite and orbit, and a beacon's passes are the same if their names are. If one comes
   again with other data, the first report stands and the officer is told.
@@ -18,7 +23,11 @@
 ## Rules that must always hold
 1. An alert is settled only when candidates from two different passes lie within the sum of their
    error radii, and its position is one of those two.
-2. A rescue team is never sent to the mirror because the mirrors of two passes happen to agree.
+2. If the true candidates of the two passes that settle an alert agree, a rescue team is never sent
+   to the mirror, even if the mirrors agree too. This stops in two places:
+   - If the true candidates disagree, as when the beacon has moved or a radius is too small, a mirror
+     that happens to agree can settle the alert. Nothing in the passes shows that.
+   - Near the ground track, where a pass's own two candidates agree, the position may be either one.
 3. Feeding the same pass twice changes no alert, even after its alert has been closed.
 4. One beacon never has two open alerts at once.
 5. A power cut never loses an acknowledged pass or closure, and never records one twice.

@@ -172,19 +172,48 @@ pub proof fn never_settles_at_a_mirror(
     settlement.position() == real_latest or real.has(settlement.position())
   }
 
+  only_two_ways_to_a_mirror(earlier, real, latest, real_latest)
+}
+
+// This is where that promise stops. A settlement only uses a mirror if the real candidates of its
+// two passes disagree, or if that mirror agrees with its own pass's real candidate.
+pub proof fn only_two_ways_to_a_mirror(
+  earlier: [Pass],
+  real: [Candidate],
+  latest: Pass,
+  real_latest: Candidate,
+) {
+  require real.size == earlier.size and latest.has(real_latest)
+  require every i, pass in earlier { pass.has(real[i]) }
+  claim if settle(earlier, latest) is some(settlement) {
+    any i, pass in earlier {
+      settlement.earlier.is_from(pass)
+        and if agree(real[i], real_latest) {
+          is_same_side(settlement.earlier.candidate, real[i])
+            and is_same_side(settlement.later.candidate, real_latest)
+        }
+    }
+  }
+
   settlement = settle(earlier, latest) else return
   first = settlement.earlier.candidate
   second = settlement.later.candidate
   index = earlier.find_where(pass => settlement.earlier.is_from(pass) and is_decisive(pass, latest))
     else return
   pass = earlier[index]
+  if not agree(real[index], real_latest) { return }
   geometry.agreement_is_mutual(first, second)
   geometry.agreement_is_mutual(real[index], real_latest)
-  prove pass.has(real[index]) and agree(real[index], real_latest)
+  geometry.agreement_is_mutual(pass.a, pass.b)
+  geometry.agreement_is_mutual(latest.a, latest.b)
   prove is_supported(real[index], [latest]) and is_supported(first, [latest])
-  prove first == real[index]
+  prove is_same_side(first, real[index])
   prove is_supported(real_latest, earlier) and is_supported(second, earlier)
-  prove second == real_latest
+  prove is_same_side(second, real_latest)
+}
+
+spec fn is_same_side(chosen: Candidate, real: Candidate) -> Bool {
+  chosen == real or (agree(chosen, real) and agree(real, chosen))
 }
 
 // A rescue isn't held up: if two passes agree in one place, and neither mirror finds support, the

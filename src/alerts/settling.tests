@@ -163,6 +163,21 @@ test "anywhere on Earth, passes settle just inside the sum of their radii, and n
   expect position_after([first, (mirror, travel(beacon, bearing, 10_001))]) is none
 }
 
+// This is where rule 2 of NOTES.md stops. The beacon has moved 18 km west from (57, -9), so only
+// the mirrors agree. A beacon that stayed near (57, -1) gives the very same passes, and has to
+// settle.
+test "if only the mirrors agree, they can't be told from the truth" {
+  first = either_way(at(57, -9), at(57, -1))
+  moved = either_way(at(57, -9.3), at(57, -1.05))
+  expect position_after([first, moved]) == at(57, -1.05)
+}
+
+test "if the beacon has moved less than the radii allow, mirrors that agree settle nothing" {
+  first = either_way(at(57, -9), at(57, -1))
+  moved = either_way(at(57, -9.16), at(57, -1.05))
+  expect position_after([first, moved]) is none
+}
+
 // The beacon is at longitude 0, within each true candidate's radius. The mirrors are in few places,
 // so they often agree with each other.
 type Miss = Int where -4 <= it <= 4
