@@ -2,6 +2,7 @@
 pub module
 
 import geometry
+import ./model { PlainAlert }
 import ./passes { Name, Pass, PassId }
 import ./settling { Settlement }
 
@@ -27,7 +28,12 @@ pub type Alerts {
   pub readonly all: List<Alert> = [],
   open_by_beacon: Map<Name, Size> = Map(),
   places: Map<PassId, Place> = Map(),
+  pub readonly changes: ProofOnly<List<Change>> = proof_only([]),  // all that have been applied
 }
+  // The alerts depend on nothing but those changes, so a log of them is enough to rebuild the set.
+  claim are_modeled_by(@all, model.outcome(@changes))
+  claim model.are_allowed(@changes)
+
   claim every index, alert in @all { alert.id == index + 1 and is_sound(alert) }
 
   // The indexes list exactly the open alerts, and exactly the passes.
@@ -51,6 +57,15 @@ pub type Alerts {
   claim every method {
     (old @all).size <= @all.size and every index, was in old @all { is_kept(was, @all[index]) }
   }
+
+pub spec fn are_modeled_by(all: [Alert], plain: [PlainAlert]) -> Bool {
+  all.size == plain.size and every index, alert in all {
+    alert.beacon == plain[index].beacon
+      and alert.passes == plain[index].passes
+      and alert.settlement == plain[index].settlement
+      and alert.closed_at == plain[index].closed_at
+  }
+}
 
 // An alert has only its own beacon's passes. If it's settled, two different ones of them agree.
 pub spec fn is_sound(alert: Alert) -> Bool {
@@ -78,7 +93,11 @@ pub spec fn Alerts.has_pass(self, id: PassId) -> Bool {
   }
 }
 
-pub fn Alerts.new() -> Alerts { Alerts {} }
+pub fn Alerts.new() -> Alerts {
+  claim result.changes.is_empty() and result.all.is_empty()
+
+  Alerts {}
+}
 
 pub fn Alerts.get(self, id: AlertId) -> read Alert? { @all.get(id - 1) }
 
@@ -116,13 +135,16 @@ pub fn Alerts.plan_pass(self, pass: Pass) -> Change? {
 
 // Returns the change that closes this alert, or none if there's no such open alert.
 pub fn Alerts.plan_closure(self, id: AlertId, now: Moment) -> Change? {
-  claim if result is some(change) { @allows(change) }
+  claim (result is none) == not (id <= @all.size and @all[id - 1].is_open())
+  claim if result is some(change) { @allows(change) and change == :close(id, now) }
 
   if @is_open(id) { :close(id, now) } else { none }
 }
 
 // Returns whether the change keeps the rules. A planned one does, but one from a log is checked.
 pub fn Alerts.allows(self, change: Change) -> Bool {
+  claim result == model.is_allowed(model.outcome(@changes), change)
+
   match change {
     :add_pass(pass, none) => not @places.has(pass.id)
     :add_pass(pass, some(settlement)) => not @places.has(pass.id) and @may_settle(pass, settlement)
@@ -139,6 +161,7 @@ fn Alerts.may_settle(self, pass: Pass, settlement: Settlement) -> Bool {
 
 pub fn Alerts.apply(edit self, change: Change) {
   proved require @allows(change)
+  claim @changes == old @changes + [change]
   claim if change is :add_pass(pass, settlement) {
     any alert in @all {
       alert.is_open()
@@ -158,6 +181,7 @@ pub fn Alerts.apply(edit self, change: Change) {
     }
   }
 
+  @changes = proof_only(@changes + [change])
   match change {
     :add_pass(pass, settlement) => {
       beacon = pass.id.beacon
@@ -192,4 +216,10 @@ pub proof fn no_pass_is_recorded_twice(alerts: Alerts, i: Size, p: Size, j: Size
   require i < alerts.all.size and p < alerts.all[i].passes.size
   require j < alerts.all.size and q < alerts.all[j].passes.size
   claim if alerts.all[i].passes[p].id == alerts.all[j].passes[q].id { i == j and p == q }
+}
+
+// So replaying the changes that were logged brings back every alert exactly as it was.
+pub proof fn same_changes_give_the_same_alerts(before: Alerts, restarted: Alerts) {
+  require before.changes == restarted.changes
+  claim before.all == restarted.all
 }

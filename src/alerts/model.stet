@@ -1,0 +1,77 @@
+// What a list of changes means, said as plainly as possible and for proofs only. The alert set is
+// proved to follow it, so nothing here may use that set's indexes or its helpers.
+pub module
+
+import geometry
+import ./alerts { Change }
+import ./passes { Name, Pass }
+import ./settling { Settlement }
+
+// An alert's number is its place in the list, counting from 1.
+pub spec data PlainAlert {
+  beacon: Name,
+  passes: List<Pass>,
+  settlement: Settlement?,
+  closed_at: Moment?,
+}
+
+// The alerts that these changes lead to, starting from none.
+pub spec fn outcome(changes: [Change]) -> [PlainAlert] {
+  last = changes.last() else return []
+  changed(outcome(changes[..changes.size - 1]), last)
+}
+
+pub spec fn changed(all: [PlainAlert], change: Change) -> [PlainAlert] {
+  match change {
+    :add_pass(pass, settlement) => {
+      index = find_open(all, pass.id.beacon)
+        else return all
+          + [PlainAlert { beacon: pass.id.beacon, passes: [pass], settlement, closed_at: none }]
+
+      was = all[index]
+      all.with_item_at(index, PlainAlert {
+        ..was,
+        passes: was.passes + [pass],
+        settlement: settlement else was.settlement,
+      })
+    }
+    :close(id, at) => if id <= all.size {
+      all.with_item_at(id - 1, PlainAlert { ..all[id - 1], closed_at: at })
+    } else {
+      all
+    }
+  }
+}
+
+pub spec fn find_open(all: [PlainAlert], beacon: Name) -> Int? {
+  all.find_where(alert => alert.beacon == beacon and alert.closed_at is none)
+}
+
+// Each change was allowed when it was made.
+pub spec fn are_allowed(changes: [Change]) -> Bool {
+  last = changes.last() else return true
+  earlier = changes[..changes.size - 1]
+  are_allowed(earlier) and is_allowed(outcome(earlier), last)
+}
+
+pub spec fn is_allowed(all: [PlainAlert], change: Change) -> Bool {
+  match change {
+    :add_pass(pass, none) => is_new(all, pass)
+    :add_pass(pass, some(settlement)) => is_new(all, pass) and can_settle(all, pass, settlement)
+    :close(id, _) => id <= all.size and all[id - 1].closed_at is none
+  }
+}
+
+pub spec fn is_new(all: [PlainAlert], pass: Pass) -> Bool {
+  every alert in all {
+    every known in alert.passes { known.id != pass.id }
+  }
+}
+
+pub spec fn can_settle(all: [PlainAlert], pass: Pass, settlement: Settlement) -> Bool {
+  index = find_open(all, pass.id.beacon) else return false
+  all[index].settlement is none
+    and geometry.agree(settlement.earlier.candidate, settlement.later.candidate)
+    and (any known in all[index].passes { settlement.earlier.is_from(known) })
+    and settlement.later.is_from(pass)
+}
