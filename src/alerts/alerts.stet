@@ -54,9 +54,7 @@ pub type Alerts {
       and @all[place.alert].passes[place.pass].id == id
   }
 
-  claim every method {
-    (old @all).size <= @all.size and every index, was in old @all { is_kept(was, @all[index]) }
-  }
+  claim every method { are_kept(old @all, @all) }
 
 pub spec fn are_modeled_by(all: [Alert], plain: [PlainAlert]) -> Bool {
   all.size == plain.size and every index, alert in all {
@@ -76,6 +74,10 @@ pub spec fn is_sound(alert: Alert) -> Bool {
         and (any pass in alert.passes { settlement.earlier.is_from(pass) })
         and (any pass in alert.passes { settlement.later.is_from(pass) })
     }
+}
+
+pub spec fn are_kept(before: [Alert], now: [Alert]) -> Bool {
+  before.size <= now.size and every index, was in before { is_kept(was, now[index]) }
 }
 
 // No pass is lost, a settlement never changes, and nothing about a closed alert does.
@@ -222,4 +224,11 @@ pub proof fn no_pass_is_recorded_twice(alerts: Alerts, i: Size, p: Size, j: Size
 pub proof fn same_changes_give_the_same_alerts(before: Alerts, restarted: Alerts) {
   require before.changes == restarted.changes
   claim before.all == restarted.all
+}
+
+pub proof fn later_changes_keep_the_alerts(before: Alerts, later: [Change], now: Alerts) {
+  require now.changes == before.changes + later
+  claim are_kept(before.all, now.all)
+
+  model.later_changes_keep(before.changes, later)
 }

@@ -75,3 +75,30 @@ pub spec fn can_settle(all: [PlainAlert], pass: Pass, settlement: Settlement) ->
     and (any known in all[index].passes { settlement.earlier.is_from(known) })
     and settlement.later.is_from(pass)
 }
+
+// No later change makes up for one that wasn't allowed.
+pub proof fn stays_refused(changes: [Change], later: [Change]) {
+  claim if are_allowed(changes + later) { are_allowed(changes) }
+
+  if not later.is_empty() { stays_refused(changes, later[..later.size - 1]) }
+}
+
+pub spec fn keeps(before: [PlainAlert], now: [PlainAlert]) -> Bool {
+  before.size <= now.size and every index, was in before {
+    now[index].beacon == was.beacon
+      and was.passes.is_prefix_of(now[index].passes)
+      and (was.settlement is none or now[index].settlement == was.settlement)
+      and (was.closed_at is none or now[index] == was)
+  }
+}
+
+pub proof fn later_changes_keep(changes: [Change], later: [Change]) {
+  require are_allowed(changes + later)
+  claim keeps(outcome(changes), outcome(changes + later))
+
+  last = later.last() else return
+  rest = later[..later.size - 1]
+  prove (changes + later)[..changes.size + rest.size] == changes + rest
+  later_changes_keep(changes, rest)
+  prove keeps(outcome(changes + rest), changed(outcome(changes + rest), last))
+}

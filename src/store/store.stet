@@ -8,6 +8,7 @@ pub module
 import alerts { AlertId, Alerts, Change }
 import bytes { Bytes }
 import io
+import alerts/model
 import alerts/passes { Pass }
 import server/wal
 
@@ -75,23 +76,100 @@ fn Draft.make(edit self, planned: Change?) -> Bool {
 fn update(folder: Path, work: fn(edit Draft)) -> Alerts {
   // The log has a lock too, but that one turns a second command away, where this makes it wait.
   _turn = io.lock("{folder}/")
-  var replayed = Alerts.new()
-  var log = wal.open_blocking(folder, log_name, record => replay(edit replayed, record))
+  var replayed = Replay {}
+  var log = wal.open_blocking(folder, log_name, record => replayed.add(record))
   if not log.is_ok() { fail Problem.not_safe }
 
-  var draft = Draft { alerts: replayed }
+  var draft = Draft { alerts: replayed.alerts }
   work(edit draft)
   if not draft.unlogged.changes.is_empty() { log.append(bytes.encode(draft.unlogged)) }
   draft.alerts
 }
 
-// Returns false if the record can't be read or would break a rule.
+// The alerts that a log's records lead to, as it hands them over one by one.
+type Replay {
+  alerts: Alerts = Alerts.new(),
+  is_intact: Bool = true,
+  records: ProofOnly<List<List<u8>>> = proof_only([]),
+}
+  claim @is_intact == can_replay(@records)
+  claim if @is_intact { @alerts.changes == changes_in(@records) }
+
+// Returns false if this record or an earlier one can't be read, or would break a rule.
+fn Replay.add(edit self, saved: [u8]) -> Bool {
+  claim @records == old @records + [saved] and result == @is_intact
+
+  proof model.stays_refused(changes_in(@records), changes_of(saved))
+  prove changes_in(@records + [saved]) == changes_in(@records) + changes_of(saved)
+  @is_intact = @is_intact and replay(edit @alerts, saved)
+  @records = proof_only(@records + [saved])
+  @is_intact
+}
+
 fn replay(edit replayed: Alerts, saved: [u8]) -> Bool {
+  claim result
+    == (decoded(saved) is not none and model.are_allowed(old replayed.changes + changes_of(saved)))
+  claim if result { replayed.changes == old replayed.changes + changes_of(saved) }
+
   record = bytes.try_decode<Record>(saved) else return false
-  for change in record.changes {
-    if not replayed.allows(change) { return false }
+  for index, change in record.changes {
+    invariant replayed.changes == old replayed.changes + record.changes[..index]
+
+    if not replayed.allows(change) {
+      prove not model.are_allowed(replayed.changes + [change])
+      proof model.stays_refused(replayed.changes + [change], record.changes[index + 1..])
+      return false
+    }
+
     replayed.apply(change)
   }
 
   true
+}
+
+spec fn decoded(saved: [u8]) -> Record? {
+  if saved.size <= Size.max_items() { bytes.try_decode<Record>(saved) } else { none }
+}
+
+spec fn changes_of(saved: [u8]) -> [Change] {
+  record = decoded(saved) else return []
+  record.changes
+}
+
+spec fn changes_in(records: [[u8]]) -> [Change] {
+  last = records.last() else return []
+  changes_in(records[..records.size - 1]) + changes_of(last)
+}
+
+spec fn can_replay(records: [[u8]]) -> Bool {
+  (every saved in records { decoded(saved) is not none }) and model.are_allowed(changes_in(records))
+}
+
+// These alerts are all that the records say, and nothing more.
+pub spec fn is_replay_of(stored: Alerts, records: [[u8]]) -> Bool {
+  (every saved in records { decoded(saved) is not none }) and stored.changes == changes_in(records)
+}
+
+// A restart that's handed the same records accepts them, and has every alert exactly as it was.
+pub proof fn alerts_come_back(stored: Alerts, restarted: Replay) {
+  require is_replay_of(stored, restarted.records)
+  claim restarted.is_intact and restarted.alerts.all == stored.all
+
+  alerts.same_changes_give_the_same_alerts(stored, restarted.alerts)
+}
+
+// Whatever has been logged since, no alert has lost a pass, a settlement or a closure.
+pub proof fn alerts_last(stored: Alerts, records: [[u8]], since: [[u8]], restarted: Replay) {
+  require is_replay_of(stored, records)
+  require restarted.records == records + since and restarted.is_intact
+  claim alerts.are_kept(stored.all, restarted.alerts.all)
+
+  changes_add_up(records, since)
+  alerts.later_changes_keep_the_alerts(stored, changes_in(since), restarted.alerts)
+}
+
+proof fn changes_add_up(records: [[u8]], since: [[u8]]) {
+  claim changes_in(records + since) == changes_in(records) + changes_in(since)
+
+  if not since.is_empty() { changes_add_up(records, since[..since.size - 1]) }
 }
