@@ -6,6 +6,7 @@ import io
 import store
 import system
 import alerts/passes { Pass }
+import server/wal
 import ./pass_file
 import ./report
 
@@ -28,6 +29,17 @@ Options is cli.Cli { data as "--data FOLDER", command as "COMMAND" }
 
 // What a command has to say: `output` for standard output, and a line for each thing it refused.
 type Answer { output: Text = "", refusals: List<Text> = [] }
+
+// No command writes a record that the next one would refuse, or changes a file in any other way.
+claim before wal.BlockingLog.append(_, record) { store.is_fit_to_append(record) }
+
+claim never uses files except [
+  files.read,
+  io.make_folders,
+  io.lock,
+  wal.open_blocking,
+  wal.BlockingLog.append,
+]
 
 fn main() -> u8 {
   options = cli.read<Options>("beacons") catch e { return cli.report(e) }

@@ -31,18 +31,18 @@ pub table Problem | message: Str {
 // Records each of these passes that's new, and creates the store if there's none. Returns the
 // alerts, and whether each pass was new.
 pub fn ingest(folder: Path, passes: [Pass]) -> (Alerts, List<Bool>) {
+  claim if succeeds { is_logged(result.0, folder) }
+
   io.make_folders(folder)
   var are_new = List<Bool>()
-  updated = update(
-    folder,
-    (edit draft) => for pass in passes { are_new.push(draft.make(draft.alerts.plan_pass(pass))) },
-  )
-
+  updated = update(folder, (edit draft) => are_new = draft.feed(passes))
   (updated, are_new)
 }
 
 // Closes the alert, if there's such an open one, and returns the alerts.
 pub fn close(folder: Path, id: AlertId, now: Moment) -> Alerts {
+  claim if succeeds { is_logged(result, folder) }
+
   check_exists(folder)
   update(folder, (edit draft) => _ = draft.make(draft.alerts.plan_closure(id, now)))
 }
@@ -50,6 +50,9 @@ pub fn close(folder: Path, id: AlertId, now: Moment) -> Alerts {
 // This opens the log as a writer does. `wal.read` could return a record that a killed ingest never
 // synced, and then a power cut could unsettle an alert that had been printed as settled.
 pub fn load(folder: Path) -> Alerts {
+  claim if succeeds { is_logged(result, folder) }
+  claim wal.BlockingLog.append never called
+
   check_exists(folder)
   update(folder, (edit _) => {})
 }
@@ -61,11 +64,27 @@ fn check_exists(folder: Path) {
 }
 
 // The alerts, with the changes to them that haven't been logged yet.
-type Draft { alerts: Alerts, unlogged: Record = Record {} }
+type Draft { alerts: Alerts, logged: ProofOnly<List<Change>>, unlogged: Record = Record {} }
+  claim @alerts.changes == @logged + @unlogged.changes
+
+// Returns whether each pass was new.
+fn Draft.feed(edit self, passes: [Pass]) -> List<Bool> {
+  claim @logged == old @logged
+
+  var are_new = List<Bool>()
+  for pass in passes {
+    invariant @logged == old @logged
+
+    are_new.push(@make(@alerts.plan_pass(pass)))
+  }
+
+  are_new
+}
 
 // Makes the change if there is one, and returns whether there was.
 fn Draft.make(edit self, planned: Change?) -> Bool {
   proved require if planned is some(change) { @alerts.allows(change) }
+  claim @logged == old @logged
 
   change = planned else return false
   @alerts.apply(change)
@@ -73,17 +92,48 @@ fn Draft.make(edit self, planned: Change?) -> Bool {
   true
 }
 
-fn update(folder: Path, work: fn(edit Draft)) -> Alerts {
+// It's inline so that each caller's proof sees what its own `work` does to the draft.
+inline fn update(folder: Path, work: fn(edit Draft)) -> Alerts {
   // The log has a lock too, but that one turns a second command away, where this makes it wait.
   _turn = io.lock("{folder}/")
   var replayed = Replay {}
-  var log = wal.open_blocking(folder, log_name, record => replayed.add(record))
-  if not log.is_ok() { fail Problem.not_safe }
-
-  var draft = Draft { alerts: replayed.alerts }
+  var log = open(folder, edit replayed)
+  var draft = Draft { logged: replayed.alerts.changes, alerts: replayed.alerts }
   work(edit draft)
   if not draft.unlogged.changes.is_empty() { log.append(bytes.encode(draft.unlogged)) }
   draft.alerts
+}
+
+fn open(folder: Path, edit replayed: Replay) -> wal.BlockingLog {
+  proved require replayed.records.is_empty()
+  claim if succeeds {
+    replayed.is_intact and last wal.BlockingLog.is_ok returned true
+  }
+
+  log = wal.open_blocking(folder, log_name, record => replayed.add(record))
+  if not replayed.is_intact { panic("a log doesn't open if one of its records is refused") }
+  if not log.is_ok() { fail Problem.not_safe }
+  log
+}
+
+// These alerts are what the folder's log holds: the records that it opened with, and then the one
+// that was appended and synced, if there was one.
+pub spec fn is_logged(stored: Alerts, folder: Path) -> Bool {
+  open.calls.size == 1
+    and wal.BlockingLog.append.calls.size <= 1
+    and wal.BlockingLog.append never failed
+    and any open(opened, replayed) returned _ {
+      opened == folder
+        and (wal.BlockingLog.append called or is_replay_of(stored, replayed.records))
+        and every wal.BlockingLog.append(_, record) returned _ {
+          is_replay_of(stored, replayed.records + [record])
+        }
+    }
+}
+
+// The log could still be replayed with this record at its end.
+pub spec fn is_fit_to_append(record: [u8]) -> Bool {
+  last open(_, replayed) returned _ and can_replay(replayed.records + [record])
 }
 
 // The alerts that a log's records lead to, as it hands them over one by one.
