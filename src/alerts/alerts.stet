@@ -129,6 +129,10 @@ pub fn Alerts.plan_pass(self, pass: Pass) -> Change? {
     }
   }
 
+  spec plain = model.outcome(@changes)
+  claim (result is not none) == model.is_new(plain, pass)
+  claim if result is some(change) { change == :add_pass(pass, model.settlement_by(plain, pass)) }
+
   if @places.has(pass.id) { return none }
   index = @open_by_beacon.get(pass.id.beacon) else return :add_pass(pass, none)
   alert = @all[index]

@@ -76,6 +76,25 @@ pub spec fn can_settle(all: [PlainAlert], pass: Pass, settlement: Settlement) ->
     and settlement.later.is_from(pass)
 }
 
+// The changes, and then one for each of these passes that's new, in order.
+pub spec fn after_feeding(changes: [Change], passes: [Pass]) -> [Change] {
+  pass = passes.last() else return changes
+  before = after_feeding(changes, passes[..passes.size - 1])
+  all = outcome(before)
+  if is_new(all, pass) { before + [:add_pass(pass, settlement_by(all, pass))] } else { before }
+}
+
+// A pass is put to the rule for settling if its beacon has an open alert that's ambiguous.
+pub spec fn settlement_by(all: [PlainAlert], pass: Pass) -> Settlement? {
+  index = find_open(all, pass.id.beacon) else return none
+  earlier = all[index].passes
+  if all[index].settlement is none and earlier.size <= Size.max_items() {
+    settling.settle(earlier, pass)
+  } else {
+    none
+  }
+}
+
 // No later change makes up for one that wasn't allowed.
 pub proof fn stays_refused(changes: [Change], later: [Change]) {
   claim if are_allowed(changes + later) { are_allowed(changes) }
@@ -101,4 +120,45 @@ pub proof fn later_changes_keep(changes: [Change], later: [Change]) {
   prove (changes + later)[..changes.size + rest.size] == changes + rest
   later_changes_keep(changes, rest)
   prove keeps(outcome(changes + rest), changed(outcome(changes + rest), last))
+}
+
+pub proof fn feeding_records_every_pass(changes: [Change], passes: [Pass]) {
+  claim every pass in passes { not is_new(outcome(after_feeding(changes, passes)), pass) }
+
+  last = passes.last() else return
+  rest = passes[..passes.size - 1]
+  feeding_records_every_pass(changes, rest)
+  all = outcome(after_feeding(changes, rest))
+  if not is_new(all, last) { return }
+  settlement = settlement_by(all, last)
+  prove outcome(after_feeding(changes, passes)) == changed(all, :add_pass(last, settlement))
+  prove every pass in passes { not is_new(changed(all, :add_pass(last, settlement)), pass) } by {
+    adding_forgets_nothing(all, last, settlement, pass)
+  }
+}
+
+proof fn adding_forgets_nothing(
+  all: [PlainAlert],
+  added: Pass,
+  settlement: Settlement?,
+  pass: Pass,
+) {
+  claim if pass == added or not is_new(all, pass) {
+    not is_new(changed(all, :add_pass(added, settlement)), pass)
+  }
+
+  now = changed(all, :add_pass(added, settlement))
+  index = find_open(all, added.id.beacon) else all.size
+  prove now[index].passes.last() == added
+  prove every i, was in all {
+    every at, known in was.passes { now[i].passes[at] == known }
+  }
+}
+
+pub proof fn repeats_change_nothing(changes: [Change], passes: [Pass]) {
+  claim if every pass in passes { not is_new(outcome(changes), pass) } {
+    after_feeding(changes, passes) == changes
+  }
+
+  if not passes.is_empty() { repeats_change_nothing(changes, passes[..passes.size - 1]) }
 }

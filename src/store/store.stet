@@ -32,6 +32,22 @@ pub table Problem | message: Str {
 // alerts, and whether each pass was new.
 pub fn ingest(folder: Path, passes: [Pass]) -> (Alerts, List<Bool>) {
   claim if succeeds { is_logged(result.0, folder) }
+  claim if succeeds {
+    last open(_, replayed) returned _
+      and is_fed(replayed.alerts.changes, passes, result.0, result.1)
+  }
+
+  // No pass is left out, and repeats neither change an alert nor grow the log.
+  claim if succeeds {
+    every pass in passes { result.0.has_pass(pass.id) }
+  }
+
+  claim if succeeds {
+    last open(_, replayed) returned _
+      and if every pass in passes { replayed.alerts.has_pass(pass.id) } {
+        result.0.all == replayed.alerts.all and wal.BlockingLog.append never called
+      }
+  }
 
   io.make_folders(folder)
   var are_new = List<Bool>()
@@ -39,9 +55,28 @@ pub fn ingest(folder: Path, passes: [Pass]) -> (Alerts, List<Bool>) {
   (updated, are_new)
 }
 
+// The alerts are those that `before` led to, after these passes. `are_new` says which were
+// recorded.
+spec fn is_fed(before: [Change], passes: [Pass], stored: Alerts, are_new: [Bool]) -> Bool {
+  stored.changes == model.after_feeding(before, passes)
+    and are_new.size == passes.size
+    and every index, pass in passes {
+      are_new[index]
+        == model.is_new(model.outcome(model.after_feeding(before, passes[..index])), pass)
+    }
+}
+
 // Closes the alert, if there's such an open one, and returns the alerts.
 pub fn close(folder: Path, id: AlertId, now: Moment) -> Alerts {
   claim if succeeds { is_logged(result, folder) }
+  claim if succeeds {
+    last open(_, replayed) returned _
+      and if replayed.alerts.get(id) is some(alert) and alert.is_open() {
+        result.changes == replayed.alerts.changes + [:close(id, now)]
+      } else {
+        result.changes == replayed.alerts.changes
+      }
+  }
 
   check_exists(folder)
   update(folder, (edit draft) => _ = draft.make(draft.alerts.plan_closure(id, now)))
@@ -69,22 +104,30 @@ type Draft { alerts: Alerts, logged: ProofOnly<List<Change>>, unlogged: Record =
 
 // Returns whether each pass was new.
 fn Draft.feed(edit self, passes: [Pass]) -> List<Bool> {
-  claim @logged == old @logged
+  claim @logged == old @logged and is_fed(old @alerts.changes, passes, @alerts, result)
+  claim every pass in passes { @alerts.has_pass(pass.id) }
+  claim if every pass in passes { (old @alerts).has_pass(pass.id) } {
+    @alerts.changes == old @alerts.changes
+  }
 
   var are_new = List<Bool>()
-  for pass in passes {
+  for index, pass in passes {
     invariant @logged == old @logged
+    invariant is_fed(old @alerts.changes, passes[..index], @alerts, are_new)
 
     are_new.push(@make(@alerts.plan_pass(pass)))
   }
 
+  proof model.feeding_records_every_pass(old @alerts.changes, passes)
+  proof model.repeats_change_nothing(old @alerts.changes, passes)
   are_new
 }
 
 // Makes the change if there is one, and returns whether there was.
 fn Draft.make(edit self, planned: Change?) -> Bool {
   proved require if planned is some(change) { @alerts.allows(change) }
-  claim @logged == old @logged
+  claim @logged == old @logged and result == (planned is not none)
+  claim @alerts.changes == old @alerts.changes + if planned is some(change) { [change] } else { [] }
 
   change = planned else return false
   @alerts.apply(change)
