@@ -41,6 +41,10 @@ claim never uses files except [
   wal.BlockingLog.append,
 ]
 
+// Nothing but help is printed until the store has returned, and then just the command's answer.
+claim before io.write_stdout(text) { last run returned answer and text == answer.output.bytes }
+claim never uses Stdout except [io.write_stdout, cli.read, cli.report]
+
 fn main() -> u8 {
   options = cli.read<Options>("beacons") catch e { return cli.report(e) }
   folder: Path = options.data?.path() else "data"
@@ -62,6 +66,24 @@ fn complain(exit_code: u8, message: Str) -> u8 {
 }
 
 fn run(folder: Path, command: Command) -> Answer {
+  // Each answer is made from the alerts that the store returned for this folder.
+  claim if succeeds {
+    match command {
+      :ingest(files) => last ingest(used, given) returned answer
+        and used == folder
+        and identical(given, files)
+        and result == answer
+      :open =>
+        last store.load(folder) returned stored and result.output == report.open_alerts(stored.all)
+      :ambiguous => last store.load(folder) returned stored
+        and result.output == report.ambiguous_alerts(stored.all)
+      :history(id) => last store.load(folder) returned stored
+        and result.output == if stored.get(id) is some(alert) { report.history(alert) } else { "" }
+      :close(id) => last store.close(folder, id, _) returned stored
+        and result.output == if stored.get(id) is some(alert) { report.summary(alert) } else { "" }
+    }
+  }
+
   match command {
     :ingest(files) => ingest(folder, files)
     :open => Answer { output: report.open_alerts(store.load(folder).all) }
@@ -76,13 +98,37 @@ fn show_one(stored: Alerts, id: AlertId, show: fn(Alert) -> Text) -> Answer {
   Answer { output: show(alert) }
 }
 
-// Acknowledges each pass, and then shows the alerts that they belong to.
 fn ingest(folder: Path, files: [cli.File]) -> Answer {
-  var answer = Answer {}, fed = List<Pass>()
-  for file in files { fed.append(read_passes(file, edit answer.refusals)) }
-  (stored, are_new) = store.ingest(folder, fed)
+  // Every pass that was read is in the store, and the output is made from what the store returned.
+  claim if succeeds {
+    read_passes.calls.size == files.size
+      and last store.ingest(folder, fed) returned ingested
+      and result.output == acknowledge(fed, ingested.0, ingested.1).output
+      and every read_passes returned found {
+        every pass in found { ingested.0.has_pass(pass.id) }
+      }
+  }
 
-  var touched = Set<AlertId>()
+  var unread = List<Text>(), fed = List<Pass>()
+  for index, file in files {
+    invariant read_passes.calls.size == index
+    invariant every read_passes returned found {
+      every pass in found { fed.has(pass) }
+    }
+
+    fed.append(read_passes(file, edit unread))
+  }
+
+  (stored, are_new) = store.ingest(folder, fed)
+  answer = acknowledge(fed, stored, are_new)
+  Answer { output: answer.output, refusals: unread + answer.refusals }
+}
+
+// Acknowledges each pass, and then shows the alerts that they belong to.
+fn acknowledge(fed: [Pass], stored: Alerts, are_new: [Bool]) -> Answer {
+  proved require are_new.size == fed.size and every pass in fed { stored.has_pass(pass.id) }
+
+  var answer = Answer {}, touched = Set<AlertId>()
   for index, pass in fed {
     (id, first_report) = stored.find_pass(pass.id) else panic("an ingested pass is in an alert")
     _ = touched.add(id)

@@ -101,7 +101,15 @@ pub fn Alerts.new() -> Alerts {
   Alerts {}
 }
 
-pub fn Alerts.get(self, id: AlertId) -> read Alert? { @all.get(id - 1) }
+pub fn Alerts.get(self, id: AlertId) -> read Alert? {
+  claim if result is some(alert) {
+    alert.id == id
+  } else {
+    every alert in @all { alert.id != id }
+  }
+
+  @all.get(id - 1)
+}
 
 // A change holds what was decided, and not only what was asked. So applying it again gives the same
 // alerts, even in a later version whose rule for settling is different.
@@ -109,6 +117,11 @@ pub type Change = add_pass(pass: Pass, settlement: Settlement?) | close(id: Aler
 
 // Returns the alert that has this pass, and the pass as it was first reported.
 pub fn Alerts.find_pass(self, id: PassId) -> (AlertId, Pass)? {
+  claim (result is not none) == @has_pass(id)
+  claim if result is some((alert, pass)) {
+    pass.id == id and alert <= @all.size and @all[alert - 1].passes.has(pass)
+  }
+
   place = try @places.get(id)
   (place.alert + 1, @all[place.alert].passes[place.pass])
 }
