@@ -4,17 +4,34 @@ import geometry { Candidate }
 import alerts/settling { Settlement }
 
 pub fn open_alerts(all: [Alert]) -> Text {
+  // Nobody in distress is left off the list.
+  claim every alert in all {
+    if alert.closed_at is none { result.contains(summary(alert)) }
+  }
+
   summaries(all, alert => alert.is_open()) else "no open alerts\n"
 }
 
 pub fn ambiguous_alerts(all: [Alert]) -> Text {
+  claim every alert in all {
+    if alert.closed_at is none and alert.settlement is none { result.contains(summary(alert)) }
+  }
+
   summaries(all, alert => alert.is_open() and alert.is_ambiguous()) else "no ambiguous alerts\n"
 }
 
 // Returns none if no alert is wanted.
 fn summaries(all: [Alert], is_wanted: fn(Alert) -> Bool) -> Text? {
+  claim every alert in all {
+    if is_wanted(alert) { result is some(text) and text.contains(summary(alert)) }
+  }
+
   var text = ""
-  for alert in all {
+  for index, alert in all {
+    invariant every done in all[..index] {
+      if is_wanted(done) { text.contains(summary(done)) }
+    }
+
     if is_wanted(alert) { text.add(summary(alert)) }
   }
 
@@ -23,6 +40,9 @@ fn summaries(all: [Alert], is_wanted: fn(Alert) -> Bool) -> Text? {
 
 // Says where the beacon is, or else every place where it may be.
 pub fn summary(alert: Alert) -> Text {
+  claim not result.is_empty()
+  claim if alert.settlement is some(settlement) { result.contains(place(settlement.position())) }
+
   var text = heading(alert)
   if alert.settlement is some(settlement) { return text + settled_line(settlement) }
   for pass in alert.passes {
