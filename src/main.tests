@@ -336,6 +336,35 @@ test "damage to an acknowledged pass is reported" with scenarios {
   })
 }
 
+// The first version wrote this store, so don't make it again. Today's rule would break alert 1's
+// tie the other way. Alert 2's candidates agree by 3 cm, so a distance that grew would refuse the
+// log.
+const old_store = embed "old_store/"
+
+test "a store that an earlier version wrote comes back as it was" with scenarios {
+  with_tool(() => {
+    for (name, contents) in old_store { write_file("data/{name}", contents) }
+    expect run_command("open") == CommandResult {
+      stdout: """
+        alert 1, beacon B1: open, settled, 2 passes
+          settled at 57.000000, -9.000000 within 20000 m (passes P1 and P2 agree)
+        alert 2, beacon B2: open, settled, 2 passes
+          settled at 60.000000, 0.010000 within 256 m (passes P1 and P2 agree)
+
+        """,
+    }
+
+    expect run_command("history 3").stdout == """
+      alert 3, beacon B3: closed, ambiguous, 1 pass
+        pass P1 at 2027-01-07T09:15:00.000Z
+          candidate -33.900000, 151.200000 within 5000 m
+          candidate -35.000000, 160.000000 within 5000 m
+        closed at 2027-01-07T11:37:06.461246Z
+
+      """
+  })
+}
+
 table Concurrent | arguments: Str {
   ingest         | "ingest second"
   close          | "close 1"
