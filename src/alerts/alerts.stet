@@ -71,8 +71,8 @@ pub spec fn is_sound(alert: Alert) -> Bool {
     and if alert.settlement is some(settlement) {
       settlement.earlier.pass != settlement.later.pass
         and geometry.agree(settlement.earlier.candidate, settlement.later.candidate)
-        and (any pass in alert.passes { settlement.earlier.is_from(pass) })
-        and (any pass in alert.passes { settlement.later.is_from(pass) })
+        and (any pass in alert.passes { model.gave(pass, settlement.earlier) })
+        and (any pass in alert.passes { model.gave(pass, settlement.later) })
     }
 }
 

@@ -5,7 +5,7 @@ pub module
 import geometry
 import ./alerts { Change }
 import ./passes { Name, Pass }
-import ./settling { Settlement }
+import ./settling { Fix, Settlement }
 
 // An alert's number is its place in the list, counting from 1.
 pub spec data PlainAlert {
@@ -72,8 +72,12 @@ pub spec fn can_settle(all: [PlainAlert], pass: Pass, settlement: Settlement) ->
   index = find_open(all, pass.id.beacon) else return false
   all[index].settlement is none
     and geometry.agree(settlement.earlier.candidate, settlement.later.candidate)
-    and (any known in all[index].passes { settlement.earlier.is_from(known) })
-    and settlement.later.is_from(pass)
+    and (any known in all[index].passes { gave(known, settlement.earlier) })
+    and gave(pass, settlement.later)
+}
+
+pub spec fn gave(pass: Pass, fix: Fix) -> Bool {
+  fix.pass == pass.id.name and (fix.candidate == pass.a or fix.candidate == pass.b)
 }
 
 // The changes, and then one for each of these passes that's new, in order.

@@ -20,5 +20,10 @@ pub data Pass { id: PassId, time: Moment, a: Candidate, b: Candidate }
 pub fn Pass.has(self, candidate: Candidate) -> Bool { candidate == @a or candidate == @b }
 
 pub fn Pass.is_same_report(self, other: Pass) -> Bool {
+  claim result
+    == (other.id == @id
+      and other.time == @time
+      and ((other.a, other.b) == (@a, @b) or (other.b, other.a) == (@a, @b)))
+
   other == self or other == Pass { ..self, a: @b, b: @a }
 }
