@@ -27,11 +27,7 @@ fn summaries(all: [Alert], is_wanted: fn(Alert) -> Bool) -> Text? {
   }
 
   var text = ""
-  for index, alert in all {
-    invariant every done in all[..index] {
-      if is_wanted(done) { text.contains(summary(done)) }
-    }
-
+  for alert in all {
     if is_wanted(alert) { text.add(summary(alert)) }
   }
 

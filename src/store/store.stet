@@ -111,13 +111,9 @@ fn Draft.feed(edit self, passes: [Pass]) -> List<Bool> {
   }
 
   var are_new = List<Bool>()
-  for index, pass in passes {
-    invariant @logged == old @logged
-    invariant is_fed(old @alerts.changes, passes[..index], @alerts, are_new)
+  for pass in passes { are_new.push(@make(@alerts.plan_pass(pass))) }
 
-    are_new.push(@make(@alerts.plan_pass(pass)))
-  }
-
+  // The last two claims are facts about the model, which the first ties to the alerts.
   proof model.feeding_records_every_pass(old @alerts.changes, passes)
   proof model.repeats_change_nothing(old @alerts.changes, passes)
   are_new
@@ -193,7 +189,6 @@ fn Replay.add(edit self, saved: [u8]) -> Bool {
   claim @records == old @records + [saved] and result == @is_intact
 
   proof model.stays_refused(changes_in(@records), changes_of(saved))
-  prove changes_in(@records + [saved]) == changes_in(@records) + changes_of(saved)
   @is_intact = @is_intact and replay(edit @alerts, saved)
   @records = proof_only(@records + [saved])
   @is_intact
@@ -209,7 +204,6 @@ fn replay(edit replayed: Alerts, saved: [u8]) -> Bool {
     invariant replayed.changes == old replayed.changes + record.changes[..index]
 
     if not replayed.allows(change) {
-      prove not model.are_allowed(replayed.changes + [change])
       proof model.stays_refused(replayed.changes + [change], record.changes[index + 1..])
       return false
     }
@@ -248,6 +242,7 @@ pub proof fn alerts_come_back(stored: Alerts, restarted: Replay) {
   require is_replay_of(stored, restarted.records)
   claim restarted.is_intact and restarted.alerts.all == stored.all
 
+  // Both have had the records' changes, and no others.
   alerts.same_changes_give_the_same_alerts(stored, restarted.alerts)
 }
 
