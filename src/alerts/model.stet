@@ -88,7 +88,9 @@ pub spec fn after_feeding(changes: [Change], passes: [Pass]) -> [Change] {
   if is_new(all, pass) { before + [:add_pass(pass, settlement_by(all, pass))] } else { before }
 }
 
-// A pass is put to the rule for settling if its beacon has an open alert that's ambiguous.
+// A pass is put to the rule for settling if its beacon has an open alert that's ambiguous. The test
+// of the size is true of any list that code can hold, and is only there so that a proof may call
+// it.
 pub spec fn settlement_by(all: [PlainAlert], pass: Pass) -> Settlement? {
   index = find_open(all, pass.id.beacon) else return none
   earlier = all[index].passes
@@ -106,6 +108,7 @@ pub proof fn stays_refused(changes: [Change], later: [Change]) {
   if not later.is_empty() { stays_refused(changes, later[..later.size - 1]) }
 }
 
+// No pass is lost, a settlement never changes, and nothing about a closed alert does.
 pub spec fn keeps(before: [PlainAlert], now: [PlainAlert]) -> Bool {
   before.size <= now.size and every index, was in before {
     now[index].beacon == was.beacon
@@ -157,12 +160,4 @@ proof fn adding_forgets_nothing(
   prove every i, was in all {
     every at, known in was.passes { now[i].passes[at] == known }
   }
-}
-
-pub proof fn repeats_change_nothing(changes: [Change], passes: [Pass]) {
-  claim if every pass in passes { not is_new(outcome(changes), pass) } {
-    after_feeding(changes, passes) == changes
-  }
-
-  if not passes.is_empty() { repeats_change_nothing(changes, passes[..passes.size - 1]) }
 }

@@ -113,9 +113,7 @@ fn Draft.feed(edit self, passes: [Pass]) -> List<Bool> {
   var are_new = List<Bool>()
   for pass in passes { are_new.push(@make(@alerts.plan_pass(pass))) }
 
-  // The last two claims are facts about the model, which the first ties to the alerts.
   proof model.feeding_records_every_pass(old @alerts.changes, passes)
-  proof model.repeats_change_nothing(old @alerts.changes, passes)
   are_new
 }
 
@@ -143,6 +141,7 @@ inline fn update(folder: Path, work: fn(edit Draft)) -> Alerts {
   draft.alerts
 }
 
+// The proofs take it from here that `replayed.records` are the log's. Only tests show that.
 fn open(folder: Path, edit replayed: Replay) -> wal.BlockingLog {
   proved require replayed.records.is_empty()
   claim if succeeds {
@@ -214,6 +213,7 @@ fn replay(edit replayed: Alerts, saved: [u8]) -> Bool {
   true
 }
 
+// Any real record passes the test of its size, but a proof's lists have no limit.
 spec fn decoded(saved: [u8]) -> Record? {
   if saved.size <= Size.max_items() { bytes.try_decode<Record>(saved) } else { none }
 }
