@@ -44,33 +44,55 @@ Two candidates *agree* if they lie within the sum of their radii. A new pass set
 one of its candidates agrees with one from an earlier pass, and the position is the one with the
 smaller radius. But the alert stays ambiguous if both sides of the new pass agree with earlier
 candidates, and an earlier pass doesn't count if the new one agrees with both of its sides. A pass
-whose own candidates agree, as they do near the ground track, has just one side.
+whose own candidates agree, as they do near the ground track, has just one side. NOTES.md says
+which pair wins if several agree.
 
 ## What's proved, and what's tested
 
-Proved, of the alerts that the program holds:
+Proved, of settling:
 - A settled alert has two different passes with candidates that agree, and its position is one of
   those two.
 - A new pass does settle an ambiguous alert if it agrees with an earlier pass in one place, its mirror
   agrees with no earlier candidate, and it doesn't agree with that pass's mirror.
-- If each pass has a true candidate that's clear of its mirror, and the true ones agree, the position
-  is never a mirror, wherever the mirrors fall.
+- If the true candidates of the two passes that settle an alert agree, the position is one of them, or
+  else a mirror that agrees with its own pass's true candidate. **If they don't agree, as when the
+  beacon has moved, an alert can settle at a mirror.** The passes can't show that.
+- No pair that could settle the alert has a smaller radius, and a tie goes to the pass that was fed
+  first. Swapping `a` and `b` in any pass doesn't change the settlement.
+
+Proved, of the alerts:
 - One beacon never has two open alerts, and no pass is recorded twice.
 - No change drops a pass, moves a settled position, alters a closed alert or touches another
   beacon's alert.
-- Every record that's written to the log decodes to what was written.
+- An ingest that succeeds has recorded each new pass that it read, in order, and settled what the rule
+  says. If they were all repeats, it changes no alert and adds no record. A closure closes just the
+  alert that was named.
 
-Those take the test of whether two candidates agree as given. It, and the distance that it uses, are
-only tested. So are:
-- that a pass is synced before it's printed, that an ingest is kept whole or not at all through a
-  kill, a power cut or a failing disk, and that every alert comes back as it was;
-- that feeding a pass again leaves the output unchanged, and that commands take turns;
-- reading pass files, passes near the ground track, choosing among several pairs that agree, and all
-  that's printed.
+Proved, of the log and the output:
+- A command adds at most one record, and never one that a replay would refuse.
+- The alerts that a command shows are exactly those that the log's records lead to. Apart from help,
+  nothing goes to standard output until the log has accepted the command's record.
+- A restart that gets the same records has every alert exactly as it was. If it gets more, no pass,
+  settlement or closure has been lost.
+- `open` and `ambiguous` leave out no alert that belongs on their lists, and a settled alert is listed
+  with its position.
 
-At each start, every change in the log is checked against the rules, and a damaged log is refused.
+The proofs stop at these, which are only tested:
+- **Distances,** and so whether two candidates agree. The tests cover the whole globe, with the poles
+  and the date line. Which pair wins a tie within the same two passes is only tested too.
+- **The disk.** The proofs take it that the log syncs a record before accepting it, and hands each one
+  to the next replay once, in order. Tests try that with kills, power cuts, failing disks, damage,
+  commands that run at once, and a store that an earlier version wrote.
+- **That a command succeeds** when the disk works, and its exit code.
+- **Reading** the command line and pass files.
+- **The rest of the text:** how a position is written, histories, acknowledgments and refusals, and
+  that a list has no alert too many.
+
+Checked at run time: each start tests every change in the log against the rules, and refuses a damaged
+log. It's proved that this accepts just the records that can be read and keep the rules.
 
 ## Layout
 
 src/geometry has distances, src/alerts the rules, and src/store the log. The files directly in src/
-are the command.
+are the command. src/alerts/model.stet says what each change means, for the proofs, and src/old_store
+is a store for the tests.
