@@ -64,8 +64,8 @@ Proved, of the alerts:
 - One beacon never has two open alerts, and no pass is recorded twice.
 - No change drops a pass, moves a settled position, alters a closed alert or touches another
   beacon's alert.
-- An ingest that succeeds has recorded each new pass that it read, in order, and settled what the rule
-  says. If they were all repeats, it changes no alert and adds no record. A closure closes just the
+- An ingest that succeeds has recorded each new pass that it read, and settled what the rule says.
+  If they were all repeats, it changes no alert and adds no record. A closure closes just the
   alert that was named.
 
 Proved, of the log and the output:
@@ -84,9 +84,9 @@ The proofs stop at these, which are only tested:
   to the next replay once, in order. Tests try that with kills, power cuts, failing disks, damage,
   commands that run at once, and a store that an earlier version wrote.
 - **That a command succeeds** when the disk works, and its exit code.
-- **Reading** the command line and pass files.
-- **The rest of the text:** how a position is written, histories, acknowledgments and refusals, and
-  that a list has no alert too many.
+- **Reading** the command line and pass files, and keeping their passes in order.
+- **The rest of the text:** how a position is written, an ambiguous alert's candidates, histories,
+  acknowledgments and refusals, and that a list has no alert too many.
 
 Checked at run time: each start tests every change in the log against the rules, and refuses a damaged
 log. It's proved that this accepts just the records that can be read and keep the rules.

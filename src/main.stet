@@ -30,8 +30,9 @@ Options is cli.Cli { data as "--data FOLDER", command as "COMMAND" }
 // What a command has to say: `output` for standard output, and a line for each thing it refused.
 type Answer { output: Text = "", refusals: List<Text> = [] }
 
-// No command writes a record that the next one would refuse, or changes a file in any other way.
+// A command writes at most one record, which the next won't refuse, and no file in any other way.
 claim before wal.BlockingLog.append(_, record) { store.is_fit_to_append(record) }
+claim before wal.BlockingLog.append(_, _) { wal.BlockingLog.append never called }
 
 claim never uses files except [
   files.read,
@@ -99,11 +100,14 @@ fn show_one(stored: Alerts, id: AlertId, show: fn(Alert) -> Text) -> Answer {
 }
 
 fn ingest(folder: Path, files: [cli.File]) -> Answer {
-  // Every pass that was read is in the store, and the output is made from what the store returned.
+  // The store gets just the passes that were read, and the output is made from what it returned.
   claim if succeeds {
     read_passes.calls.size == files.size
       and last store.ingest(folder, fed) returned ingested
       and result.output == acknowledge(fed, ingested.0, ingested.1).output
+      and (every pass in fed {
+        any read_passes returned found { found.has(pass) }
+      })
       and every read_passes returned found {
         every pass in found { ingested.0.has_pass(pass.id) }
       }
@@ -112,6 +116,10 @@ fn ingest(folder: Path, files: [cli.File]) -> Answer {
   var unread = List<Text>(), fed = List<Pass>()
   for index, file in files {
     invariant read_passes.calls.size == index
+    invariant every pass in fed {
+      any read_passes returned found { found.has(pass) }
+    }
+
     invariant every read_passes returned found {
       every pass in found { fed.has(pass) }
     }
