@@ -45,6 +45,14 @@ test "a candidate so wide that it covers both sides settles nothing" {
   expect position_after([wide, narrow]) is none
 }
 
+test "one very coarse pass doesn't keep the precise ones after it from settling" {
+  coarse = (at(57, -9, 3000), at(57, -1, 3000))
+  second = (at(57, -9), at(58, 3))
+  third = (at(57, -9), at(55, -20))
+  expect position_after([coarse, second]) is none
+  expect position_after([coarse, second, third]) == at(57, -9)
+}
+
 test "a pass that agrees with two others in different places settles nothing" {
   expect position_after([(spot(0), spot(10)), (spot(20), spot(30)), (spot(0), spot(20))]) is none
 }
