@@ -216,8 +216,9 @@ spec fn is_same_side(chosen: Candidate, real: Candidate) -> Bool {
   chosen == real or (agree(chosen, real) and agree(real, chosen))
 }
 
-// A rescue isn't held up: if two passes agree in one place, and neither mirror finds support, the
-// alert is settled. This doesn't use the rule's own helpers, so a slip in those can't hide here.
+// A rescue isn't held up: if two passes agree in one place and not about either mirror, the alert
+// is settled, unless an earlier candidate agrees with the latest mirror and not with that pass's
+// other side. This doesn't use the rule's own helpers, so a slip in those can't hide here.
 pub proof fn settles_when_only_one_side_agrees(
   earlier: [Pass],
   pass: Pass,
@@ -231,8 +232,13 @@ pub proof fn settles_when_only_one_side_agrees(
     or agree(pass.b, latest.a)
     or agree(pass.b, latest.b)
   require not agree(mirror, latest.a) and not agree(mirror, latest.b)
+  require not agree(latest_mirror, pass.a) and not agree(latest_mirror, pass.b)
   require every other in earlier {
-    not agree(latest_mirror, other.a) and not agree(latest_mirror, other.b)
+    every candidate in [other.a, other.b] {
+      if agree(latest_mirror, candidate) {
+        agree(latest.a, candidate) and agree(latest.b, candidate)
+      }
+    }
   }
 
   claim settle(earlier, latest) is not none

@@ -120,6 +120,24 @@ test "the order of a pass's candidates means nothing" (
   }
 }
 
+fn CrowdedPass.named(self, name: Name) -> Pass { pass(name, @a.candidate(), @b.candidate()) }
+
+test "a pass that fits both sides of the latest neither settles nor holds up the alert" (
+  first: CrowdedPass,
+  second: CrowdedPass,
+  third: CrowdedPass,
+  middle: Crowded,
+) {
+  latest = third.named("P3")
+  if agree(latest.a, latest.b) { return }  // It has only one side.
+  earlier = [first.named("P1"), second.named("P2")]
+  over_the_grid = Candidate { ..middle.candidate(), radius: 100_000 }
+  (a, b) = either_way(over_the_grid, each(over_the_grid, at(50, -30)))
+  var with_coarse: List<Pass> = copy earlier[..]
+  with_coarse.insert(each(0..=2), pass("COARSE", a, b))
+  expect settle(with_coarse, latest) == settle(earlier, latest)
+}
+
 test "candidates that differ only in latitude are different places" {
   first = (at(57, -9), at(-57, -9))
   expect position_after([first, (at(58, -9), at(-58, -9))]) is none
@@ -184,6 +202,14 @@ test "if the beacon has moved less than the radii allow, mirrors that agree sett
   first = either_way(at(57, -9), at(57, -1))
   moved = either_way(at(57, -9.16), at(57, -1.05))
   expect position_after([first, moved]) is none
+}
+
+// The last pass agrees with the first only about the mirror. So the second has to count against
+// settling, although it agrees with the last on both sides.
+test "a beacon that drifts under one ground track isn't settled at its mirror" {
+  mirror = at(57, -1)
+  drifting = [(at(57, -9), mirror), (at(57, -9.13), mirror), (at(57, -9.26), mirror)]
+  expect position_after(drifting[..each(2, 3)]) is none
 }
 
 // The beacon is at longitude 0, within each true candidate's radius. The mirrors are in few places,
