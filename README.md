@@ -42,9 +42,12 @@ file is reported, and the other passes are still recorded.
 
 Two candidates *agree* if they lie within the sum of their radii. A new pass settles an alert when
 one of its candidates agrees with one from an earlier pass, and the position is the one with the
-smaller radius. But the alert stays ambiguous if both sides of the new pass agree with earlier
-candidates, and an earlier pass doesn't count if the new one agrees with both of its sides. A pass
-whose own candidates agree, as they do near the ground track, has just one side. NOTES.md says
+smaller radius. There are two exceptions:
+- Two passes don't settle an alert between them if one agrees with both sides of the other.
+- The alert stays ambiguous if each side of the new pass has an earlier candidate that agrees with
+  that side alone. A candidate so wide that it fits both sides counts for neither.
+
+A pass whose own candidates agree, as they do near the ground track, has just one side. NOTES.md says
 which pair wins if several agree.
 
 ## What's proved, and what's tested
@@ -52,8 +55,8 @@ which pair wins if several agree.
 Proved, of settling:
 - A settled alert has two different passes with candidates that agree, and its position is one of
   those two.
-- A new pass does settle an ambiguous alert if it agrees with an earlier pass in one place, its mirror
-  agrees with no earlier candidate, and it doesn't agree with that pass's mirror.
+- A new pass does settle an ambiguous alert if it agrees with an earlier pass in one place and not
+  about either's mirror, unless an earlier candidate agrees with the new pass's mirror alone.
 - If the true candidates of the two passes that settle an alert agree, the position is one of them, or
   else a mirror that agrees with its own pass's true candidate. **If they don't agree, as when the
   beacon has moved, an alert can settle at a mirror.** The passes can't show that.

@@ -43,11 +43,11 @@ pub fn settle(earlier: [Pass], latest: Pass) -> Settlement? {
   }
 
   claim (result is none)
-    == (is_torn(latest, earlier) or every pass in earlier { not is_decisive(pass, latest) })
+    == (is_disputed(latest, earlier) or every pass in earlier { not is_decisive(pass, latest) })
 
   claim if result is some(settlement) { is_first_most_precise(settlement, earlier, latest) }
 
-  if is_torn(latest, earlier) { return none }
+  if is_disputed(latest, earlier) { return none }
 
   var best: Settlement? = none
   for index, pass in earlier {
@@ -72,7 +72,9 @@ pub fn settle(earlier: [Pass], latest: Pass) -> Settlement? {
 
 // The latest pass agrees with this earlier one, and on one side only.
 spec fn is_decisive(pass: Pass, latest: Pass) -> Bool {
-  (is_supported(pass.a, [latest]) or is_supported(pass.b, [latest])) and not is_torn(pass, [latest])
+  (is_supported(pass.a, latest) or is_supported(pass.b, latest))
+    and not is_torn(pass, latest)
+    and not is_torn(latest, pass)
 }
 
 // No earlier pass offers a smaller radius, and none that was fed before the winner offers the same.
@@ -106,8 +108,7 @@ fn settle_pair(earlier: Pass, latest: Pass) -> Settlement? {
     }
   }
 
-  if is_torn(earlier, [latest]) { return none }
-  lower_ranked(
+  best = try lower_ranked(
     lower_ranked(
       agreement(earlier, earlier.a, latest, latest.a),
       agreement(earlier, earlier.a, latest, latest.b),
@@ -117,16 +118,34 @@ fn settle_pair(earlier: Pass, latest: Pass) -> Settlement? {
       agreement(earlier, earlier.b, latest, latest.b),
     ),
   )
+
+  if is_torn(earlier, latest) or is_torn(latest, earlier) { none } else { best }
 }
 
-// Returns whether the other passes support both sides of this one, and so can't tell which is real.
+// Returns whether the other pass supports both sides of this one, and so can't tell which is real.
 // Candidates that agree with each other, as they do near the ground track, count as one side.
-fn is_torn(pass: Pass, others: [Pass]) -> Bool {
-  not agree(pass.a, pass.b) and is_supported(pass.a, others) and is_supported(pass.b, others)
+fn is_torn(pass: Pass, other: Pass) -> Bool {
+  not agree(pass.a, pass.b) and is_supported(pass.a, other) and is_supported(pass.b, other)
 }
 
-fn is_supported(candidate: Candidate, others: [Pass]) -> Bool {
-  others.any(other => agree(candidate, other.a) or agree(candidate, other.b))
+fn is_supported(candidate: Candidate, other: Pass) -> Bool {
+  agree(candidate, other.a) or agree(candidate, other.b)
+}
+
+// Returns whether each side of the latest pass has an earlier candidate that speaks for it alone.
+// One that's wide enough to fit both sides speaks for neither.
+fn is_disputed(latest: Pass, earlier: [Pass]) -> Bool {
+  not agree(latest.a, latest.b)
+    and is_favored(latest.a, latest.b, earlier)
+    and is_favored(latest.b, latest.a, earlier)
+}
+
+fn is_favored(side: Candidate, rival: Candidate, earlier: [Pass]) -> Bool {
+  earlier.any(pass => favors(pass.a, side, rival) or favors(pass.b, side, rival))
+}
+
+fn favors(candidate: Candidate, side: Candidate, rival: Candidate) -> Bool {
+  agree(side, candidate) and not agree(rival, candidate)
 }
 
 fn agreement(earlier: Pass, first: Candidate, later: Pass, second: Candidate) -> Settlement? {
@@ -206,9 +225,9 @@ pub proof fn only_two_ways_to_a_mirror(
   geometry.agreement_is_mutual(real[index], real_latest)
   geometry.agreement_is_mutual(pass.a, pass.b)
   geometry.agreement_is_mutual(latest.a, latest.b)
-  prove is_supported(real[index], [latest]) and is_supported(first, [latest])
+  prove is_supported(real[index], latest) and is_supported(first, latest)
   prove is_same_side(first, real[index])
-  prove is_supported(real_latest, earlier) and is_supported(second, earlier)
+  prove is_supported(real_latest, pass) and is_supported(second, pass)
   prove is_same_side(second, real_latest)
 }
 
@@ -295,9 +314,9 @@ pub proof fn order_of_candidates_is_ignored(
   }
 
   geometry.agreement_is_mutual(latest.a, latest.b)
-  prove is_supported(latest.a, earlier) == is_supported(latest.a, swapped)
-  prove is_supported(latest.b, earlier) == is_supported(latest.b, swapped)
-  prove is_torn(latest, earlier) == is_torn(swapped_latest, swapped)
+  prove is_favored(latest.a, latest.b, earlier) == is_favored(latest.a, latest.b, swapped)
+  prove is_favored(latest.b, latest.a, earlier) == is_favored(latest.b, latest.a, swapped)
+  prove is_disputed(latest, earlier) == is_disputed(swapped_latest, swapped)
 }
 
 proof fn pair_ignores_order(earlier: Pass, latest: Pass, swapped: Pass, swapped_latest: Pass) {
@@ -305,6 +324,7 @@ proof fn pair_ignores_order(earlier: Pass, latest: Pass, swapped: Pass, swapped_
   claim settle_pair(earlier, latest) == settle_pair(swapped, swapped_latest)
 
   geometry.agreement_is_mutual(earlier.a, earlier.b)
+  geometry.agreement_is_mutual(latest.a, latest.b)
   prove is_decisive(earlier, latest) == is_decisive(swapped, swapped_latest)
   one = settle_pair(earlier, latest) else return
   other = settle_pair(swapped, swapped_latest) else return
