@@ -232,6 +232,16 @@ test "a folder with no store isn't taken for one with no alerts" with scenarios 
   })
 }
 
+test "an ingest in the wrong folder doesn't leave what looks like a quiet day" with scenarios {
+  with_tool(() => {
+    expect run_command("ingest missing").exit_code == 1
+    expect run_command(each("open", "ambiguous", "history 1", "close 1")) == CommandResult {
+      exit_code: 3,
+      stderr: "beacons: data: no passes have been ingested into this folder\n",
+    }
+  })
+}
+
 test "--data chooses the folder" with scenarios {
   with_two_alerts(() => {
     expect run_command("--data north/alerts ingest second").stdout.contains("B1: open, ambiguous")
