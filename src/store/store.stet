@@ -69,6 +69,7 @@ spec fn is_fed(before: [Change], passes: [Pass], stored: Alerts, are_new: [Bool]
 // Closes the alert, if there's such an open one, and returns the alerts.
 pub fn close(folder: Path, id: AlertId, now: Moment) -> Alerts {
   claim if succeeds { is_logged(result, folder) }
+  claim if succeeds { not result.all.is_empty() }
   claim if succeeds {
     last open(_, replayed) returned _
       and if replayed.alerts.get(id) is some(alert) and alert.is_open() {
@@ -87,6 +88,9 @@ pub fn close(folder: Path, id: AlertId, now: Moment) -> Alerts {
 pub fn load(folder: Path) -> Alerts {
   claim if succeeds { is_logged(result, folder) }
   claim wal.BlockingLog.append never called
+
+  // A folder that has never had an alert can't pass for one where all of them are closed.
+  claim if succeeds { not result.all.is_empty() }
 
   check_exists(folder)
   update(folder, (edit _) => {})
