@@ -48,8 +48,8 @@
 - Names are shown in upper case. Blank lines and unknown fields in a pass file are ignored.
 - Alerts are numbered from 1 as they open, and listed in that order. A number is never reused.
 - An ambiguous alert can be closed. Closing an alert again succeeds, and keeps the first time.
-- Only `ingest` creates a store. Other commands fail without one, so that a mistyped folder doesn't
-  look like a quiet day. Every command needs to be able to write to the folder.
+- Every command but `ingest` fails until a pass has been recorded in the folder, so that a mistyped
+  folder doesn't look like a quiet day. Every command needs to be able to write to the folder.
 - Nothing is ever erased, and each command replays the whole log. For a million passes that takes
   about a second and 700 MB of memory.
 - A log whose end was cut off, as by an unfinished copy, looks like one after a power cut. Its partial

@@ -78,7 +78,7 @@ Proved, of the log and the output:
 - A restart that gets the same records has every alert exactly as it was. If it gets more, no pass,
   settlement or closure has been lost.
 - `open` and `ambiguous` leave out no alert that belongs on their lists, and a settled alert is listed
-  with its position.
+  with its position. Neither succeeds in a folder that has never had an alert.
 
 The proofs stop at these, which are only tested:
 - **Distances,** and so whether two candidates agree. The tests cover the whole globe, with the poles

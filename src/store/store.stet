@@ -79,8 +79,7 @@ pub fn close(folder: Path, id: AlertId, now: Moment) -> Alerts {
       }
   }
 
-  check_exists(folder)
-  update(folder, (edit draft) => _ = draft.make(draft.alerts.plan_closure(id, now)))
+  update_existing(folder, (edit draft) => _ = draft.make(draft.alerts.plan_closure(id, now)))
 }
 
 // This opens the log as a writer does. `wal.read` could return a record that a killed ingest never
@@ -92,14 +91,17 @@ pub fn load(folder: Path) -> Alerts {
   // A folder that has never had an alert can't pass for one where all of them are closed.
   claim if succeeds { not result.all.is_empty() }
 
-  check_exists(folder)
-  update(folder, (edit _) => {})
+  update_existing(folder, (edit _) => {})
 }
 
-// A mistyped folder mustn't look like a store in which nobody is in distress.
-fn check_exists(folder: Path) {
+// A mistyped folder mustn't look like a store in which nobody is in distress, even if an ingest
+// that recorded nothing has left an empty log there.
+inline fn update_existing(folder: Path, work: fn(edit Draft)) -> Alerts {
   has_log = io.exists("{folder}/{log_name}.0") or io.exists("{folder}/{log_name}.1")
   if not has_log { fail Problem.no_store }
+  stored = update(folder, work)
+  if stored.all.is_empty() { fail Problem.no_store }
+  stored
 }
 
 // The alerts, with the changes to them that haven't been logged yet.

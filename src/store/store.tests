@@ -27,13 +27,21 @@ type Steps = List<Step> where it.size <= 12
 test "after a power cut, the alerts are as they were last returned" (steps: Steps, loss: u8) {
   var expected = ingest("data", []).0
   for step in steps {
-    expected = match step {
-      :ingest(samples) => ingest("data", samples.map(sample => sample.pass())).0
-      :close(id) => close("data", id, Clock.now())
+    match step {
+      :ingest(samples) => expected = ingest("data", samples.map(sample => sample.pass())).0
+      :close(id) => if expected.all.is_empty() {
+        expect close("data", id, Clock.now()) fails Problem.no_store
+      } else {
+        expected = close("data", id, Clock.now())
+      }
     }
 
     Disk.restart(Int(loss))
-    expect load("data").all == expected.all
+    if expected.all.is_empty() {
+      expect load("data") fails Problem.no_store
+    } else {
+      expect load("data").all == expected.all
+    }
   }
 }
 
