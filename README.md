@@ -73,8 +73,8 @@ Proved, of the alerts:
 
 Proved, of the log and the output:
 - A command adds at most one record, and never one that a replay would refuse.
-- The alerts that a command shows are exactly those that the log's records lead to. Apart from help,
-  nothing goes to standard output until the log has accepted the command's record.
+- A command works out its answer from exactly the alerts that the log's records lead to. Apart from
+  help, nothing goes to standard output until the log has accepted the command's record.
 - A restart that gets the same records has every alert exactly as it was. If it gets more, no pass,
   settlement or closure has been lost.
 - `open` and `ambiguous` leave out no alert that belongs on their lists, and a settled alert is listed
@@ -83,13 +83,15 @@ Proved, of the log and the output:
 The proofs stop at these, which are only tested:
 - **Distances,** and so whether two candidates agree. The tests cover the whole globe, with the poles
   and the date line. Which pair wins a tie within the same two passes is only tested too.
+- **That an alert waits** when different earlier passes speak for different sides of the new one.
 - **The disk.** The proofs take it that the log syncs a record before accepting it, and hands each one
   to the next replay once, in order. Tests try that with kills, power cuts, failing disks, damage,
   commands that run at once, and a store that an earlier version wrote.
-- **That a command succeeds** when the disk works, and its exit code.
+- **That a command succeeds** when the disk works, prints its answer and has the right exit code.
 - **Reading** the command line and pass files, and keeping their passes in order.
-- **The rest of the text:** how a position is written, an ambiguous alert's candidates, histories,
-  acknowledgments and refusals, and that a list has no alert too many.
+- **The rest of the text:** whether an alert is called open or settled, how a position is written, an
+  ambiguous alert's candidates, histories, refusals, all that `ingest` prints, and that a list has no
+  alert too many.
 
 Checked at run time: each start tests every change in the log against the rules, and refuses a damaged
 log. It's proved that this accepts just the records that can be read and keep the rules.
