@@ -9,16 +9,30 @@
   (57, -1.05), and stays there. A beacon that's really there gives the same passes, so no rule can
   tell. Should an alert be flagged when later passes disagree with its position? Today only its
   history shows that.
+- **May precise passes overrule a coarse one?** Take a pass at (57, -9) and (57, -1) within 200 km,
+  and two within 5 km that agree only at (57, -9), with mirrors at (58, -1) and (56, -1). The alert
+  waits for a pass whose mirror is clear of the coarse one's. Ignoring a pass that agrees on both
+  sides would settle it sooner, but would also settle a drifting beacon at its mirror.
+- **Should two passes with one side each settle an alert?** Take a pass at (57, -9) within 300 km and
+  (57, -1) within 250 km, and one at (57, -9) and (57, -2) within 300 km. Each pass's own candidates
+  agree, so the alert settles at (57, -1), which is 480 km from the other side. It could wait instead
+  when the sides are further apart than some limit.
 - **What makes two passes the same?** SPEC.md gives no file format. Here each pass has a name, such
   as its satellite and orbit, and a beacon's passes are the same if their names are. If one comes
-  again with other data, the first report stands and the officer is told.
+  again with other data, the first report stands and the officer is told. That holds even years after
+  the alert was closed, so a name that's used again opens no alert. Should the time count too? And one
+  pass under two names counts as two, so near the ground track it can settle an alert by itself.
 - **May a settled position move?** Here it never does. Later passes join the alert's history, even
-  if the beacon has drifted away.
+  if the beacon has drifted away, or they're a hundred times as precise.
 - **What of a pass that arrives after its alert was closed?** It opens a new alert, even if it was
   observed before the closure, since a spare alert is safer than a missed one.
 - **Should alerts be shown when the log can't be made safe?** That happens on a disk that refuses
   every write, or that's full just after a crash. SPEC.md says that what was printed as settled comes
   back settled, so even a listing fails then, until the disk works or the folder is copied to another.
+- **Should a log that was cut short be refused?** After an unfinished copy it looks like one after a
+  power cut, so every record past the cut is lost, and a settled alert can come back ambiguous. There's
+  one warning if the cut is inside a record, whose part is kept in alerts.torn, and none if it's
+  between two. Refusing it would take a count that's kept outside the log, and a second sync.
 
 ## Rules that must always hold
 1. An alert is settled only when candidates from two different passes lie within the sum of their
@@ -52,5 +66,4 @@
   folder doesn't look like a quiet day. Every command needs to be able to write to the folder.
 - Nothing is ever erased, and each command replays the whole log. For a million passes that takes
   about a second and 700 MB of memory.
-- A log whose end was cut off, as by an unfinished copy, looks like one after a power cut. Its partial
-  last record is dropped with a warning, and kept in alerts.torn.
+- Only the account that created a store may read or write its files.
