@@ -14,9 +14,9 @@ fn line(beacon: Str, pass: Str, a: Int, b: Int) -> Text {
   line_of(beacon, pass, at(0, Degrees(a)), at(0, Degrees(b)))
 }
 
-fn line_of(beacon: Str, pass: Str, a: Str, b: Str) -> Text {
+fn line_of(beacon: Str, pass: Str, a: Str, b: Str, time: Str = "09:15") -> Text {
   """
-    \{"beacon":"{beacon}","pass":"{pass}","time":"2027-01-07T09:15:00Z","a":{a},"b":{b}}
+    \{"beacon":"{beacon}","pass":"{pass}","time":"2027-01-07T{time}:00Z","a":{a},"b":{b}}
 
     """
 }
@@ -216,6 +216,123 @@ test "a history has each pass, the settlement and the first closure" with scenar
   })
 }
 
+// The first two passes agree only at their mirrors, and the others put the beacon 500 km west.
+const mirror_summary = """
+  alert 1, beacon X1: open, settled, 4 passes
+    settled at 57.000000, -1.050000 within 5000 m (passes P1 and P2 agree)
+    warning: this position conflicts with 2 of 2 later passes
+    candidate 59.000000, 4.000000 within 5000 m (pass P4)
+    candidate 57.000000, -9.340000 within 5000 m (pass P4)
+
+  """
+
+const mirror_history = """
+  alert 1, beacon X1: open, settled, 4 passes
+    pass P1 at 2027-01-07T09:00:00.000Z
+      candidate 57.000000, -9.000000 within 5000 m
+      candidate 57.000000, -1.000000 within 5000 m
+    pass P2 at 2027-01-07T10:00:00.000Z
+      candidate 57.000000, -9.300000 within 5000 m
+      candidate 57.000000, -1.050000 within 5000 m
+    settled at 57.000000, -1.050000 within 5000 m (passes P1 and P2 agree)
+    pass P3 at 2027-01-07T11:00:00.000Z
+      candidate 57.000000, -9.320000 within 5000 m
+      candidate 55.000000, -20.000000 within 5000 m
+      conflicts with the settled position
+    pass P4 at 2027-01-07T12:00:00.000Z
+      candidate 59.000000, 4.000000 within 5000 m
+      candidate 57.000000, -9.340000 within 5000 m
+      conflicts with the settled position
+
+  """
+
+// Runs a command that has to succeed. The first ingest also says on standard error that it has made
+// a store.
+fn output_of(command: Str) -> Text {
+  answer = run_command(command)
+  expect answer.exit_code == 0
+  answer.stdout
+}
+
+fn recorded(beacon: Str, passes: [Str]) -> Text {
+  passes.map(pass => "pass {pass} of beacon {beacon}: recorded in alert 1\n").join("")
+}
+
+test "an alert that settled at a mirror warns of the passes that say so" with scenarios {
+  with_tool(() => {
+    write_file(
+      "mirror",
+      line_of("X1", "P1", at(57, -9), at(57, -1), "09:00")
+        + line_of("X1", "P2", at(57, -9.3), at(57, -1.05), "10:00")
+        + line_of("X1", "P3", at(57, -9.32), at(55, -20), "11:00")
+        + line_of("X1", "P4", at(59, 4), at(57, -9.34), "12:00"),
+    )
+    expect output_of("ingest mirror") == recorded("X1", ["P1", "P2", "P3", "P4"]) + mirror_summary
+    expect run_command("open") == CommandResult { stdout: mirror_summary }
+    expect run_command("history 1") == CommandResult { stdout: mirror_history }
+    expect run_command("ambiguous") == CommandResult { stdout: "no ambiguous alerts\n" }
+    expect run_command("close 1")
+      == CommandResult { stdout: mirror_summary.replace("open", "closed") }
+    expect run_command("history 1").stdout.starts_with(mirror_history.replace("open", "closed"))
+  })
+}
+
+// P2 is far away, but came before the settlement. P4 is just within the sum of the radii, and P5
+// just beyond it. P6 has the earliest time of all, P7 agrees, and P5 comes twice.
+test "a warning counts the passes fed after the settlement, and shows the last" with scenarios {
+  with_tool(() => {
+    write_file(
+      "first",
+      line_of("Y2", "P1", at(0, 0), at(0, 10), "09:00")
+        + line_of("Y2", "P2", at(20, 20), at(20, 30), "09:30")
+        + line_of("Y2", "P3", at(0, 0.02, 6000), at(5, -10), "10:00")
+        + line_of("Y2", "P4", at(8, 8), at(0, 0.089), "11:00"),
+    )
+    expect output_of("ingest first") == recorded("Y2", ["P1", "P2", "P3", "P4"]) + """
+      alert 1, beacon Y2: open, settled, 4 passes
+        settled at 0.000000, 0.000000 within 5000 m (passes P1 and P3 agree)
+
+      """
+
+    repeated = line_of("Y2", "P5", at(0, 0.091), at(-7, 9), "13:00")
+    write_file(
+      "second",
+      repeated
+        + line_of("Y2", "P6", at(3, -12), at(0, -0.1), "08:00")
+        + line_of("Y2", "P7", at(0, 0.01), at(9, -4), "14:00")
+        + repeated,
+    )
+    expect output_of("ingest second") == recorded("Y2", ["P5", "P6", "P7"]) + """
+      pass P5 of beacon Y2: already in alert 1
+      alert 1, beacon Y2: open, settled, 7 passes
+        settled at 0.000000, 0.000000 within 5000 m (passes P1 and P3 agree)
+        warning: this position conflicts with 2 of 4 later passes
+        candidate 3.000000, -12.000000 within 5000 m (pass P6)
+        candidate 0.000000, -0.100000 within 5000 m (pass P6)
+
+      """
+  })
+}
+
+test "a precise pass far outside what two coarse ones settled gives a warning" with scenarios {
+  with_tool(() => {
+    write_file(
+      "coarse",
+      line_of("Z3", "P1", at(57, -9, 300_000), at(57, -1, 250_000), "09:00")
+        + line_of("Z3", "P2", at(57, -9, 300_000), at(57, -2, 300_000), "10:00")
+        + line_of("Z3", "P3", at(57, -9), at(55, -20), "11:00"),
+    )
+    expect output_of("ingest coarse") == recorded("Z3", ["P1", "P2", "P3"]) + """
+      alert 1, beacon Z3: open, settled, 3 passes
+        settled at 57.000000, -1.000000 within 250000 m (passes P1 and P2 agree)
+        warning: this position conflicts with 1 of 1 later pass
+        candidate 57.000000, -9.000000 within 5000 m (pass P3)
+        candidate 55.000000, -20.000000 within 5000 m (pass P3)
+
+      """
+  })
+}
+
 test "an alert that doesn't exist is refused" with scenarios {
   with_two_alerts(() => {
     expect run_command(each("history 3", "close 3"))
@@ -372,6 +489,17 @@ test "a store that an earlier version wrote comes back as it was" with scenarios
         closed at 2027-01-07T11:37:06.461246Z
 
       """
+  })
+}
+
+// A version that had no warnings wrote this store, so don't make it again.
+const old_conflict_store = embed "old_conflict_store/"
+
+test "an alert that an earlier version recorded gets its warning" with scenarios {
+  with_tool(() => {
+    for (name, contents) in old_conflict_store { write_file("data/{name}", contents) }
+    expect run_command("open") == CommandResult { stdout: mirror_summary }
+    expect run_command("history 1") == CommandResult { stdout: mirror_history }
   })
 }
 
