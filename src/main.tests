@@ -333,6 +333,89 @@ test "a precise pass far outside what two coarse ones settled gives a warning" w
   })
 }
 
+// A candidate on the equator, where a degree is 111,195 m. The radii are multiples of 50 km, so no
+// sum of two is close to a distance.
+type Place = Int where -3 <= it <= 3
+type Width = Int where 1 <= it <= 3
+data Spot { place: Place, width: Width }
+
+fn Spot.radius(self) -> Int { @width * 50_000 }
+
+fn Spot.as_json(self) -> Text { at(0, Degrees(@place), @radius()) }
+
+fn Spot.as_shown(self) -> Text { "0.000000, {@place}.000000 within {@radius()} m" }
+
+fn Spot.misses(self, other: Spot) -> Bool {
+  (@place - other.place).abs() * 111_195 > @radius() + other.radius()
+}
+
+// There are few names, so some of these passes are repeats or are refused.
+type Digit = Int where 1 <= it <= 9
+data DrawnPass { name: Digit, hour: Digit, a: Spot, b: Spot }
+type DrawnPasses = List<DrawnPass> where it.size <= 8
+
+fn DrawnPass.conflicts_with(self, position: Spot) -> Bool {
+  @a.misses(position) and @b.misses(position)
+}
+
+// The warning, given the passes that an alert recorded once it was settled.
+fn expected_warning(position: Spot, later: [DrawnPass]) -> Text {
+  conflicting = later.filter(pass => pass.conflicts_with(position))
+  last = conflicting.last() else return ""
+  noun = if later.size == 1 { "pass" } else { "passes" }
+  "  warning: this position conflicts with {conflicting.size} of {later.size} later {noun}\n"
+    + "  candidate {last.a.as_shown()} (pass P{last.name})\n"
+    + "  candidate {last.b.as_shown()} (pass P{last.name})\n"
+}
+
+test "every command warns of just the later passes that conflict" (
+  first: Width,
+  third: Width,
+  fed: DrawnPasses,
+) with scenarios {
+  with_tool(() => {
+    // P1 and P3 settle the alert, at either one's candidate. P2 agrees with neither.
+    earlier = Spot { place: 0, width: first }
+    settling = Spot { place: if first + third > 2 { 1 } else { 0 }, width: third }
+    position = if first < third { earlier } else { settling }
+    write_file(
+      "start",
+      line_of("B1", "P1", earlier.as_json(), at(0, 30))
+        + line("B1", "P2", 60, 70)
+        + line_of("B1", "P3", at(0, -30), settling.as_json()),
+    )
+    settled = "  settled at {position.as_shown()} (passes P1 and P3 agree)\n"
+    expect output_of("ingest start").ends_with(settled)
+
+    var later = List<DrawnPass>(), history = copy settled
+    for pass in fed {
+      time = "0{pass.hour}:00"
+      if pass.name > 3 and later.all(known => known.name != pass.name) {
+        later.push(pass)
+        history.add("  pass P{pass.name} at 2027-01-07T{time}:00.000Z\n")
+        for spot in [pass.a, pass.b] { history.add("    candidate {spot.as_shown()}\n") }
+        if pass.conflicts_with(position) {
+          history.add("    conflicts with the settled position\n")
+        }
+      }
+
+      write_file("next", line_of("B1", "P{pass.name}", pass.a.as_json(), pass.b.as_json(), time))
+      expect run_command("ingest next").stdout
+        .ends_with(settled + expected_warning(position, later))
+    }
+
+    power_loss()
+    shown = "settled, {3 + later.size} passes\n" + settled + expected_warning(position, later)
+    expect output_of("open") == "alert 1, beacon B1: open, {shown}"
+    expect output_of("ambiguous") == "no ambiguous alerts\n"
+    expect output_of("close 1") == "alert 1, beacon B1: closed, {shown}"
+
+    (up_to_settling, some(rest)) = output_of("history 1").cut_text(history + "  closed at ")
+      else panic("the history marks just the passes that conflict")
+    expect not up_to_settling.contains("conflict") and rest.lines().size == 1
+  })
+}
+
 test "an alert that doesn't exist is refused" with scenarios {
   with_two_alerts(() => {
     expect run_command(each("history 3", "close 3"))

@@ -39,6 +39,15 @@ pub fn summary(alert: Alert) -> Text {
   claim not result.is_empty()
   claim if alert.settlement is some(settlement) { result.contains(place(settlement.position())) }
 
+  // A position that's in doubt never looks sound, and a sound one is never put in doubt.
+  claim if alert.settlement is some(settlement) {
+    if alerts.has_conflict(alert) {
+      result.starts_with("{heading(alert)}{settled_line(settlement)}  warning: ")
+    } else {
+      result == heading(alert) + settled_line(settlement)
+    }
+  }
+
   var text = heading(alert)
   if alert.settlement is some(settlement) { return text + settled_line(settlement) }
   for pass in alert.passes {
@@ -52,6 +61,8 @@ pub fn summary(alert: Alert) -> Text {
 
 // Lists all that has happened to the alert, in the order that it was recorded.
 pub fn history(alert: Alert) -> Text {
+  claim if alerts.has_conflict(alert) { result.contains("conflicts with the settled position") }
+
   var text = heading(alert)
   for pass in alert.passes {
     text.add("  pass {pass.id.name} at {pass.time}\n")

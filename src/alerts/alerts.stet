@@ -89,6 +89,22 @@ pub spec fn is_kept(was: Alert, now: Alert) -> Bool {
     and (was.is_open() or now == was)
 }
 
+// The pass at this index was recorded after the one that settled the alert.
+pub spec fn is_later(alert: Alert, index: Int) -> Bool {
+  settlement = alert.settlement else return false
+  any at, pass in alert.passes { at < index and pass.id.name == settlement.later.pass }
+}
+
+// A later pass has no candidate that agrees with the settled position.
+pub spec fn has_conflict(alert: Alert) -> Bool {
+  settlement = alert.settlement else return false
+  any index, pass in alert.passes {
+    is_later(alert, index)
+      and not geometry.agree(settlement.position(), pass.a)
+      and not geometry.agree(settlement.position(), pass.b)
+  }
+}
+
 pub spec fn Alerts.has_pass(self, id: PassId) -> Bool {
   any alert in @all {
     any pass in alert.passes { pass.id == id }
@@ -248,4 +264,27 @@ pub proof fn later_changes_keep_the_alerts(before: Alerts, later: [Change], now:
   claim are_kept(before.all, now.all)
 
   model.later_changes_keep(before.changes, later)
+}
+
+// `is_later` goes by names, but it comes to this: the alert was already settled when it got the
+// pass.
+pub proof fn later_means_fed_once_settled(
+  before: Alerts,
+  change: Change,
+  now: Alerts,
+  index: Size,
+) {
+  require now.changes == before.changes + [change] and index < before.all.size
+
+  spec was = before.all[index]
+  claim every at, _ in now.all[index].passes {
+    is_later(now.all[index], at)
+      == if at < was.passes.size { is_later(was, at) } else { was.settlement is not none }
+  }
+}
+
+// So no pass or closure takes a warning away.
+pub proof fn a_conflict_lasts(was: Alert, now: Alert) {
+  require is_kept(was, now) and has_conflict(was)
+  claim has_conflict(now)
 }
