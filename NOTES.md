@@ -4,11 +4,6 @@
 - **What if the mirrors agree too?** SPEC.md settles an alert "only when" two candidates agree, but
   two passes on nearly the same ground track agree about both sides. Settling then would send a team
   to the mirror half of the time, so the alert stays ambiguous until a pass tells the sides apart.
-- **What if only the mirrors agree?** Take a pass at (57, -9) and (57, -1), and one at (57, -9.3) and
-  (57, -1.05) after the beacon has moved west, all within 5000 m. The alert settles at the mirror,
-  (57, -1.05), and stays there. A beacon that's really there gives the same passes, so no rule can
-  tell. Should an alert be flagged when later passes disagree with its position? Today only its
-  history shows that.
 - **May precise passes overrule a coarse one?** Take a pass at (57, -9) and (57, -1) within 200 km,
   and two within 5 km that agree only at (57, -9), with mirrors at (58, -1) and (56, -1). The alert
   waits for a pass whose mirror is clear of the coarse one's. Ignoring a pass that agrees on both
@@ -40,7 +35,7 @@
 2. If the true candidates of the two passes that settle an alert agree, a rescue team is never sent
    to the mirror, even if the mirrors agree too. This stops in two places:
    - If the true candidates disagree, as when the beacon has moved or a radius is too small, a mirror
-     that happens to agree can settle the alert. Nothing in the passes shows that.
+     that happens to agree can settle the alert. Only a later pass can show that.
    - Near the ground track, where a pass's own two candidates agree, the position may be either one.
 3. Feeding the same pass twice changes no alert, even after its alert has been closed.
 4. One beacon never has two open alerts at once.
@@ -49,6 +44,9 @@
    settled, at the same position.
 7. Which of a pass's candidates is `a` and which is `b` never decides whether or where an alert
    settles. They're only listed in that order.
+8. A settled position is never shown without a sign of it when a later pass conflicts, and never
+   carries a warning when none does.
+9. A warning never moves or unsettles a position, and is the same after a restart.
 
 ## Other rules
 - "Later" means fed later. A pass's time is only shown, and passes never expire.
@@ -59,6 +57,8 @@
 - If pairs tie for the smallest radius, the earlier pass that was fed first wins. Among its pairs the
   closest wins, to the meter, then the one whose position is furthest south, and then furthest west.
 - A pass that comes again with its candidates swapped is a plain repeat.
+- A repeat or a refused pass isn't a later pass, so it never counts toward a warning. A warning's
+  numbers have commas from 1,000 up, as the count of passes above it does.
 - Names are shown in upper case. Blank lines and unknown fields in a pass file are ignored.
 - Alerts are numbered from 1 as they open, and listed in that order. A number is never reused.
 - An ambiguous alert can be closed. Closing an alert again succeeds, and keeps the first time.

@@ -50,6 +50,22 @@ smaller radius. There are two exceptions:
 A pass whose own candidates agree, as they do near the ground track, has just one side. NOTES.md says
 which pair wins if several agree.
 
+## When later passes conflict
+
+A settled position never moves, so the alert warns you if the passes go on to say otherwise. Its
+*later passes* are those that it recorded after the one that settled it, in the order of feeding. One
+*conflicts* if neither of its candidates agrees with the position. Then `ingest`, `open` and `close`
+show how many conflict, and the candidates of the last of those to be fed:
+
+    alert 1, beacon X1: open, settled, 4 passes
+      settled at 57.000000, -1.050000 within 5000 m (passes P1 and P2 agree)
+      warning: this position conflicts with 2 of 2 later passes
+      candidate 59.000000, 4.000000 within 5000 m (pass P4)
+      candidate 57.000000, -9.340000 within 5000 m (pass P4)
+
+`history` marks each pass that conflicts. The alert is still settled, so it stays off `ambiguous`, and
+the exit code doesn't change. A pass that agrees afterwards doesn't remove the warning.
+
 ## What's proved, and what's tested
 
 Proved, of settling:
@@ -59,7 +75,7 @@ Proved, of settling:
   about either's mirror, unless an earlier candidate agrees with the new pass's mirror alone.
 - If the true candidates of the two passes that settle an alert agree, the position is one of them, or
   else a mirror that agrees with its own pass's true candidate. **If they don't agree, as when the
-  beacon has moved, an alert can settle at a mirror.** The passes can't show that.
+  beacon has moved, an alert can settle at a mirror.** Those two passes can't show that.
 - No pair that could settle the alert has a smaller radius, and a tie goes to the pass that was fed
   first. Swapping `a` and `b` in any pass doesn't change the settlement.
 
@@ -80,6 +96,12 @@ Proved, of the log and the output:
 - `open` and `ambiguous` leave out no alert that belongs on their lists, and a settled alert is listed
   with its position. Neither succeeds in a folder that has never had an alert.
 
+Proved, of warnings:
+- The summary of a settled alert, which `open` lists and `close` prints, has a warning under its
+  position if a later pass conflicts, and ends with that position's line if none does.
+- `history` has at least one mark if a later pass conflicts.
+- No pass, closure or restart takes a conflict away.
+
 The proofs stop at these, which are only tested:
 - **Distances,** and so whether two candidates agree. The tests cover the whole globe, with the poles
   and the date line. Which pair wins a tie within the same two passes is only tested too.
@@ -90,8 +112,8 @@ The proofs stop at these, which are only tested:
 - **That a command succeeds** when the disk works, prints its answer and has the right exit code.
 - **Reading** the command line and pass files, and keeping their passes in order.
 - **The rest of the text:** whether an alert is called open or settled, how a position is written, an
-  ambiguous alert's candidates, histories, refusals, all that `ingest` prints, and that a list has no
-  alert too many.
+  ambiguous alert's candidates, a warning's numbers and candidates, which passes a history marks and
+  all else in it, refusals, all that `ingest` prints, and that a list has nothing extra.
 
 Checked at run time: each start tests every change in the log against the rules, and refuses a damaged
 log. It's proved that this accepts just the records that can be read and keep the rules.
@@ -99,5 +121,5 @@ log. It's proved that this accepts just the records that can be read and keep th
 ## Layout
 
 src/geometry has distances, src/alerts the rules, and src/store the log. The files directly in src/
-are the command. src/alerts/model.stet says what each change means, for the proofs, and src/old_store
-is a store for the tests.
+are the command. src/alerts/model.stet says what each change means, for the proofs. src/old_store and
+src/old_conflict_store are stores for the tests.

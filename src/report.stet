@@ -1,6 +1,7 @@
 // The text that the officer reads.
 import alerts { Alert }
 import geometry { Candidate }
+import alerts/passes { Pass }
 import alerts/settling { Settlement }
 
 pub fn open_alerts(all: [Alert]) -> Text {
@@ -49,26 +50,48 @@ pub fn summary(alert: Alert) -> Text {
   }
 
   var text = heading(alert)
-  if alert.settlement is some(settlement) { return text + settled_line(settlement) }
-  for pass in alert.passes {
-    for candidate in [pass.a, pass.b] {
-      text.add("  candidate {place(candidate)} (pass {pass.id.name})\n")
-    }
+  if alert.settlement is some(settlement) {
+    return text + settled_line(settlement) + warning(settlement, alert.later_passes())
   }
 
+  for pass in alert.passes { text.add(candidate_lines(pass)) }
+
   text
+}
+
+// Returns no text if none of the later passes conflicts with the position.
+fn warning(settlement: Settlement, later: [Pass]) -> Text {
+  latest = later.last_where(pass => settlement.conflicts_with(pass)) else return ""
+  conflicts = later.count(pass => settlement.conflicts_with(pass)).with_commas()
+  total = later.size.with_noun("later pass", "later passes")
+  "  warning: this position conflicts with {conflicts} of {total}\n{candidate_lines(latest)}"
+}
+
+fn candidate_lines(pass: Pass) -> Text {
+  source = "(pass {pass.id.name})"
+  "  candidate {place(pass.a)} {source}\n  candidate {place(pass.b)} {source}\n"
 }
 
 // Lists all that has happened to the alert, in the order that it was recorded.
 pub fn history(alert: Alert) -> Text {
   claim if alerts.has_conflict(alert) { result.contains("conflicts with the settled position") }
 
+  first_later = alert.passes.size - alert.later_passes().size
   var text = heading(alert)
-  for pass in alert.passes {
+  for index, pass in alert.passes {
+    invariant every at in first_later..index {
+      if alert.settlement is some(settlement) and settlement.conflicts_with(alert.passes[at]) {
+        text.contains("conflicts with the settled position")
+      }
+    }
+
     text.add("  pass {pass.id.name} at {pass.time}\n")
     for candidate in [pass.a, pass.b] { text.add("    candidate {place(candidate)}\n") }
-    if alert.settlement is some(settlement) and settlement.later.pass == pass.id.name {
-      text.add(settled_line(settlement))
+    if alert.settlement is some(settlement) {
+      if settlement.later.pass == pass.id.name { text.add(settled_line(settlement)) }
+      if index >= first_later and settlement.conflicts_with(pass) {
+        text.add("    conflicts with the settled position\n")
+      }
     }
   }
 

@@ -21,6 +21,14 @@ pub fn Alert.is_open(self) -> Bool { @closed_at is none }
 
 pub fn Alert.is_ambiguous(self) -> Bool { @settlement is none }
 
+// Returns the passes that were recorded after the one that settled the alert.
+pub fn Alert.later_passes(self) -> [Pass] {
+  settlement = @settlement else return []
+  index = @passes.find_where(pass => pass.id.name == settlement.later.pass)
+    else panic("an alert has the pass that settled it")
+  @passes[index + 1..]
+}
+
 // Where a pass is kept: the indexes of its alert, and of the pass in that alert.
 data Place { alert: Size, pass: Size }
 

@@ -24,6 +24,9 @@ pub fn Settlement.position(self) -> Candidate {
   }
 }
 
+// Returns whether neither of the pass's candidates agrees with the position.
+pub fn Settlement.conflicts_with(self, pass: Pass) -> Bool { not is_supported(@position(), pass) }
+
 // Returns whether the two fixes agree, and really come from these passes.
 pub fn Settlement.is_borne_out(self, earlier: [Pass], latest: Pass) -> Bool {
   agree(@earlier.candidate, @later.candidate)
