@@ -2,12 +2,13 @@
 # Tries the built program, $PROGRAM, on a real disk: a large file, many writers at once, and kills.
 set -eu
 
-# Prints pass number $1 of the beacons numbered $2 to $3. Each pass has its mirror somewhere else.
+# Prints pass number $1 of the beacons numbered $2 to $3, which are at longitude $4, or else 0. Each
+# pass has its mirror somewhere else.
 passes() {
-  awk -v pass="$1" -v first="$2" -v last="$3" 'BEGIN {
+  awk -v pass="$1" -v first="$2" -v last="$3" -v lon="${4:-0}" 'BEGIN {
     for (beacon = first; beacon <= last; beacon++) {
       printf "{\"beacon\":\"B%d\",\"pass\":\"P%d\",\"time\":\"2027-01-07T09:15:00Z\",", beacon, pass
-      printf "\"a\":{\"lat\":%d,\"lon\":0,\"radius_m\":5000},", beacon % 80
+      printf "\"a\":{\"lat\":%d,\"lon\":%d,\"radius_m\":5000},", beacon % 80, lon
       printf "\"b\":{\"lat\":%d,\"lon\":%d,\"radius_m\":5000}}\n", beacon % 80, pass * 5
     }
   }'
@@ -29,6 +30,21 @@ expect_open 100000 large "ambiguous, 1 pass"
 expect_open 100000 large "settled, 2 passes"
 "$PROGRAM" --data large ingest first second > out
 "$PROGRAM" --data large open | cmp - listing
+
+# Then half of them are seen far away, and just those get a warning.
+passes 3 1 50000 -30 > third
+passes 3 50001 100000 >> third
+"$PROGRAM" --data large ingest third > out
+expect_open 100000 large "settled, 3 passes"
+expect_open 50000 large "warning: this position conflicts with 1 of 1 later pass"
+
+# One alert gets 100,000 passes after it has settled, and every one of them conflicts.
+{ passes 1 1 1; passes 2 1 1; } > long
+passes 3 1 100000 -30 | sed 's/"B\([0-9]*\)","pass":"P3"/"B1","pass":"Q\1"/' >> long
+"$PROGRAM" --data one ingest long > out
+expect_open 1 one "conflicts with 100,000 of 100,000 later passes"
+"$PROGRAM" --data one history 1 > out
+[ "$(grep -c "conflicts with the settled position" out)" = 100000 ]
 
 # Eight ingests at once each add a pass to the same alerts.
 writers=
