@@ -66,6 +66,15 @@ show how many conflict, and the candidates of the last of those to be fed:
 `history` marks each pass that conflicts. The alert is still settled, so it stays off `ambiguous`, and
 the exit code doesn't change. A pass that agrees afterwards doesn't remove the warning.
 
+## Limits
+
+- Each pass of a beacon needs one name, never used again for that beacon. A new pass under an old name
+  is refused and opens no alert, and one pass under two names counts as two.
+- An unfinished copy of the folder can lose alerts with no warning.
+- Officers who share a folder must share an account, since only the one that created a store may read
+  or write its files.
+- A warning can't say whether the position was wrong or the beacon has moved.
+
 ## What's proved, and what's tested
 
 Proved, of settling:
