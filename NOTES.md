@@ -1,7 +1,9 @@
 # Notes
 
 ## Open questions
-None.
+- Is rule 2 only about the settled position? It's taken that way. A `last seen` line can give a
+  mirror, if a beacon outruns its top speed and only the mirror is in reach. Nothing in that pass
+  tells it from a true move, so no track could rule it out.
 
 ## Rules that must always hold
 1. An alert is settled only when candidates from two different passes lie within the sum of their
@@ -13,17 +15,22 @@ None.
    - Near the ground track, where a pass's own two candidates agree, the position may be either one.
 3. Feeding the same pass twice changes no alert, even after its alert has been closed.
 4. One beacon never has two open alerts at once.
-5. A power cut never loses an acknowledged pass or closure, and never records one twice.
-6. After a restart every alert is exactly as it was. One that was printed as settled comes back
-   settled, at the same position.
+5. A power cut never loses an acknowledged pass, closure or speed, and never records one twice.
+6. After a restart every alert is exactly as it was, and so is its track. One that was printed as
+   settled comes back settled, at the same position.
 7. Which of a pass's candidates is `a` and which is `b` never decides whether or where an alert
-   settles. They're only listed in that order.
+   settles, or where its track goes. They're only listed in that order.
 8. A settled position is never shown without a sign of it when a later pass conflicts, and never
    carries a warning when none does.
 9. A warning never moves or unsettles a position, and is the same after a restart.
+10. A track never guesses between a pass's candidates: each point after the first is in reach of the
+    one before, while its mirror isn't.
+11. No track or speed changes whether or where an alert settles, or leaves a conflict without a
+    warning.
 
 ## Other rules
-- "Later" means fed later. A pass's time is only shown, and passes never expire.
+- For settling and conflicts, "later" means fed later. Only a track goes by the passes' times, to the
+  microsecond. Passes never expire.
 - Distances are great circles on a sphere of the Earth's mean radius, within about 0.5% of the true
   ones. Angles are rounded to six places. Candidates exactly the sum of their radii apart agree.
 - A coarse pass may delay precise ones. Take one at (57, -9) and (57, -1) within 200 km, and two
@@ -41,6 +48,15 @@ None.
 - A new pass that's fed after a closure opens a new alert, even if it was observed before the closure.
 - A repeat or a refused pass isn't a later pass, so it never counts toward a warning. A warning's
   numbers have commas from 1,000 up, as the count of passes above it does.
+- A track can take passes that were fed before the alert settled, and the one that settled it. It
+  leaves out any other pass with just the same time as its first point.
+- A track is worked out afresh each time, so a pass that arrives late, or a new speed, can take points
+  off it. Either warning can then turn into the other.
+- A beacon that went away and came back seems to have moved, and has no drift shown.
+- At a pole, a bearing is taken as if from just short of it, on the longitude that the pass gave.
+- A top speed belongs to one alert. A closed alert keeps its own, and the beacon's next alert starts
+  at 10 knots.
+- Once a speed has been set in a folder, a version that has no `speed` command refuses it as damaged.
 - Names are shown in upper case. Blank lines and unknown fields in a pass file are ignored.
 - Alerts are numbered from 1 as they open, and listed in that order. A number is never reused.
 - An ambiguous alert can be closed. Closing an alert again succeeds, and keeps the first time.
