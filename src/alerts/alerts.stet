@@ -5,6 +5,7 @@ import geometry
 import ./model { PlainAlert }
 import ./passes { Name, Pass, PassId }
 import ./settling { Settlement }
+import ./tracking { Sighting, Track }
 
 // Alerts are numbered from 1, in the order that they were opened.
 pub type AlertId = Int where it >= 1
@@ -27,6 +28,16 @@ pub fn Alert.later_passes(self) -> [Pass] {
   index = @passes.find_where(pass => pass.id.name == settlement.later.pass)
     else panic("an alert has the pass that settled it")
   @passes[index + 1..]
+}
+
+// Returns none if the alert is ambiguous. A track is never stored, since any pass may change it.
+pub fn Alert.track(self) -> Track? {
+  settlement = try @settlement
+  fix = settlement.chosen()
+  source = @passes.first_where(pass => pass.id.name == fix.pass)
+    else panic("an alert has the pass that gave its position")
+  first = Sighting { pass: fix.pass, time: source.time, candidate: fix.candidate }
+  tracking.follow(first, @passes, tracking.default_top_speed)
 }
 
 // Where a pass is kept: the indexes of its alert, and of the pass in that alert.

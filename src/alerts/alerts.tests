@@ -1,5 +1,5 @@
 import geometry { Candidate, Degrees }
-import ./samples { pass, spot }
+import ./samples { pass, pass_after, spot }
 import ./settling { Fix }
 
 fn Alerts.feed(edit self, fed: Pass) {
@@ -36,6 +36,20 @@ test "a settled position doesn't move" {
   alerts.feed(pass("P2", spot(0), spot(20)))
   alerts.feed(pass("P3", spot(10, 1), spot(30)))
   expect alerts.all[0].passes.size == 3 and alerts.all[0].position() == spot(0)
+}
+
+test "a track starts when the pass that gave the position was observed" {
+  (earlier_kilometers, source, elapsed) = each((u16(4), "P1", 1h), (u16(5), "P2", 2h))
+  var alerts = Alerts.new()
+  alerts.feed(pass_after(1h, "P1", spot(0, earlier_kilometers), spot(10)))
+  expect alerts.all[0].track() is none
+
+  alerts.feed(pass_after(2h, "P2", spot(0), spot(20)))
+  expect alerts.all[0].track()?.first == Sighting {
+    pass: source,
+    time: Moment.epoch() + elapsed,
+    candidate: spot(0, earlier_kilometers),
+  }
 }
 
 test "after a closure, an old pass is still a repeat and a new one starts afresh" {

@@ -12,3 +12,8 @@ pub fn spot(longitude: Longitude, kilometers: u16 = 5) -> Candidate { at(0, long
 pub fn pass(name: Name, a: Candidate, b: Candidate, beacon: Name = "B1") -> Pass {
   Pass { id: PassId { beacon, name }, time: Moment.epoch(), a, b }
 }
+
+// A pass that was observed this long after those that `pass` makes.
+pub fn pass_after(elapsed: Duration, name: Name, a: Candidate, b: Candidate) -> Pass {
+  Pass { ..pass(name, a, b), time: Moment.epoch() + elapsed }
+}

@@ -17,11 +17,12 @@ pub fn Settlement.position(self) -> Candidate {
   claim result == @earlier.candidate or result == @later.candidate
   claim result.radius == min(@earlier.candidate.radius, @later.candidate.radius)
 
-  if @earlier.candidate.radius < @later.candidate.radius {
-    @earlier.candidate
-  } else {
-    @later.candidate
-  }
+  @chosen().candidate
+}
+
+// Returns the fix that gives the position.
+pub fn Settlement.chosen(self) -> read Fix {
+  if @earlier.candidate.radius < @later.candidate.radius { @earlier } else { @later }
 }
 
 // Returns whether neither of the pass's candidates agrees with the position.

@@ -25,6 +25,11 @@ pub fn agree(a: Candidate, b: Candidate) -> Bool {
 
 pub proof fn agreement_is_mutual(a: Candidate, b: Candidate) { claim agree(a, b) == agree(b, a) }
 
+// Returns whether the two candidates lie within their error radii and this many meters more.
+pub fn are_within(a: Candidate, b: Candidate, allowance: F64) -> Bool {
+  distance(a.center, b.center) <= F64(a.radius) + F64(b.radius) + allowance
+}
+
 // Returns the great-circle distance in meters, by the haversine formula.
 pub fn distance(a: Point, b: Point) -> F64 {
   north = radians((b.latitude - a.latitude).abs())

@@ -1,0 +1,66 @@
+// The rule that follows a beacon from its settled position, one pass at a time.
+pub module
+
+import geometry { Candidate }
+import ./passes { Name, Pass }
+
+pub type Knots = Int where 0 <= it <= 999
+
+pub const default_top_speed: Knots = 10
+
+const meters_per_nautical_mile = 1852
+
+// A point of a track: where one pass saw the beacon, and when.
+pub data Sighting { pass: Name, time: Moment, candidate: Candidate }
+
+// What a pass is to a track.
+pub type Verdict = out_of_reach | unclear | too_coarse | point(Candidate)
+
+pub data Step { pass: Pass, verdict: Verdict }
+
+pub type Track {
+  pub readonly top_speed: Knots,
+  pub readonly first: Sighting,
+  pub readonly steps: List<Step> = [],
+  pub readonly last: Sighting,  // the same as `first` until there's a second point
+}
+
+// Takes each pass that was observed after the first point, whenever it was fed.
+pub fn follow(first: Sighting, passes: [Pass], top_speed: Knots) -> Track {
+  var taken = passes.filter(pass => pass.time > first.time)
+  taken.sort_by(pass => (pass.time, pass.id.name[..]))
+
+  var track = Track { top_speed, first, last: first }
+  for pass in take taken { track.add(pass) }
+
+  track
+}
+
+fn Track.add(edit self, take pass: Pass) {
+  verdict = judge(@last, pass, @top_speed)
+  if verdict is :point(candidate) {
+    @last = Sighting { pass: pass.id.name, time: pass.time, candidate }
+  }
+
+  @steps.push(Step { pass, verdict })
+}
+
+fn judge(last: Sighting, pass: Pass, top_speed: Knots) -> Verdict {
+  allowance = meters_covered(top_speed, pass.time - last.time)
+  reaches_a = geometry.are_within(last.candidate, pass.a, allowance)
+  reaches_b = geometry.are_within(last.candidate, pass.b, allowance)
+  if reaches_a and reaches_b { return :unclear }
+  if not reaches_a and not reaches_b { return :out_of_reach }
+
+  reached = if reaches_a { pass.a } else { pass.b }
+  if F64(reached.radius - last.candidate.radius) > allowance {
+    :too_coarse
+  } else {
+    :point(reached)
+  }
+}
+
+// It divides last, so that a whole number of meters comes out exactly.
+fn meters_covered(speed: Knots, elapsed: Duration) -> F64 {
+  F64(speed * meters_per_nautical_mile) * F64(elapsed.micros()) / F64(1h.micros())
+}
