@@ -254,8 +254,8 @@ fn output_of(command: Str) -> Text {
   answer.stdout
 }
 
-fn recorded(beacon: Str, passes: [Str]) -> Text {
-  passes.map(pass => "pass {pass} of beacon {beacon}: recorded in alert 1\n").join("")
+fn recorded(beacon: Str, passes: [Str], alert: Int = 1) -> Text {
+  passes.map(pass => "pass {pass} of beacon {beacon}: recorded in alert {alert}\n").join("")
 }
 
 test "an alert that settled at a mirror warns of the passes that say so" with scenarios {
@@ -291,6 +291,7 @@ test "a warning counts the passes fed after the settlement, and shows the last" 
     expect output_of("ingest first") == recorded("Y2", ["P1", "P2", "P3", "P4"]) + """
       alert 1, beacon Y2: open, settled, 4 passes
         settled at 0.000000, 0.000000 within 5000 m (passes P1 and P3 agree)
+        last seen at 0.000000, 0.089000 within 5000 m (pass P4 at 2027-01-07T11:00:00.000Z)
 
       """
 
@@ -309,6 +310,7 @@ test "a warning counts the passes fed after the settlement, and shows the last" 
         warning: this position conflicts with 2 of 4 later passes
         candidate 3.000000, -12.000000 within 5000 m (pass P6)
         candidate 0.000000, -0.100000 within 5000 m (pass P6)
+        last seen at 0.000000, 0.010000 within 5000 m (pass P7 at 2027-01-07T14:00:00.000Z)
 
       """
   })
@@ -413,6 +415,111 @@ test "every command warns of just the later passes that conflict" (
     (up_to_settling, some(rest)) = output_of("history 1").cut_text(history + "  closed at ")
       else panic("the history marks just the passes that conflict")
     expect not up_to_settling.contains("conflict") and rest.lines().size == 1
+  })
+}
+
+// A raft drifts west at 2 knots. P7 is fed out of turn.
+fn raft_file() -> Text {
+  line_of("R1", "P1", at(57, -9, 4000), at(58, 3, 4000), "09:00")
+    + line_of("R1", "P2", at(55, -20, 4000), at(57, -9.06, 4000), "10:00")
+    + line_of("R1", "P3", at(57, -9.12, 4000), at(57.1, -9.3, 4000), "11:00")
+    + line_of("R1", "P7", at(57.02, -9.36, 3000), at(60, -2, 3000), "15:00")
+    + line_of("R1", "P4", at(57.01, -9.18, 4000), at(54, 1, 4000), "12:00")
+    + line_of("R1", "P5", at(57, -9.25, 30_000), at(59, -18, 30_000), "13:00")
+    + line_of("R1", "P6", at(56, -15, 4000), at(57.01, -9.3, 4000), "14:00")
+}
+
+const raft_summary = """
+  alert 1, beacon R1: open, settled, 7 passes
+    settled at 57.000000, -9.060000 within 4000 m (passes P1 and P2 agree)
+    warning: the beacon seems to have moved
+    last seen at 57.020000, -9.360000 within 3000 m (pass P7 at 2027-01-07T15:00:00.000Z)
+
+  """
+
+// V2 is a vessel going north at 15 knots. S3 lies by the date line, and has two passes at one time,
+// one from before its first point and one far away. A4 is ambiguous.
+fn fleet_file() -> Text {
+  line_of("V2", "P1", at(0, 0), at(0, 10), "09:00")
+    + line_of("V2", "P2", at(0.04, 0), at(5, -8), "09:10")
+    + line_of("V2", "P3", at(0.54, 0), at(-6, 7), "11:10")
+    + line_of("V2", "P4", at(3, 9), at(0.79, -0.004), "12:10")
+    + line_of("S3", "P1", at(-40, 179.99, 2000), at(-42, 170, 2000), "09:00")
+    + line_of("S3", "P9", at(-40, -179.97), at(-35, -170), "11:00")
+    + line_of("S3", "P10", at(-45, 172), at(-40.01, 179.98), "11:00")
+    + line_of("S3", "P0", at(-40, 179.5), at(-30, 160), "08:00")
+    + line_of("S3", "P11", at(-41, 179.99), at(-38, -172), "12:00")
+    + line_of("A4", "P1", at(10, 10), at(10, 20), "09:00")
+}
+
+const lost_vessel_summary = """
+  alert 2, beacon V2: open, settled, 4 passes
+    settled at 0.040000, 0.000000 within 5000 m (passes P1 and P2 agree)
+    warning: this position conflicts with 2 of 2 later passes
+    candidate 3.000000, 9.000000 within 5000 m (pass P4)
+    candidate 0.790000, -0.004000 within 5000 m (pass P4)
+
+  """
+
+const date_line_summary = """
+  alert 3, beacon S3: open, settled, 5 passes
+    settled at -40.000000, 179.990000 within 2000 m (passes P1 and P9 agree)
+    warning: this position conflicts with 2 of 3 later passes
+    candidate -41.000000, 179.990000 within 5000 m (pass P11)
+    candidate -38.000000, -172.000000 within 5000 m (pass P11)
+    last seen at -40.000000, -179.970000 within 5000 m (pass P9 at 2027-01-07T11:00:00.000Z)
+
+  """
+
+const ambiguous_4 = """
+  alert 4, beacon A4: open, ambiguous, 1 pass
+    candidate 10.000000, 10.000000 within 5000 m (pass P1)
+    candidate 10.000000, 20.000000 within 5000 m (pass P1)
+
+  """
+
+// Runs the scene after the raft and the fleet have been ingested.
+fn with_moving_beacons(scene: fn()) {
+  with_tool(() => {
+    write_file("raft", raft_file())
+    write_file("fleet", fleet_file())
+    expect output_of("ingest raft")
+      == recorded("R1", ["P1", "P2", "P3", "P7", "P4", "P5", "P6"]) + raft_summary
+    expect output_of("ingest fleet")
+      == recorded("V2", ["P1", "P2", "P3", "P4"], 2)
+        + recorded("S3", ["P1", "P9", "P10", "P0", "P11"], 3)
+        + recorded("A4", ["P1"], 4)
+        + lost_vessel_summary
+        + date_line_summary
+        + ambiguous_4
+    scene()
+  })
+}
+
+test "a summary says where the beacon was last seen, and if it seems to have moved" with scenarios {
+  with_moving_beacons(() => {
+    expect output_of("open") == raft_summary + lost_vessel_summary + date_line_summary + ambiguous_4
+    expect output_of("ambiguous") == ambiguous_4
+    expect output_of("close 1") == raft_summary.replace("open", "closed")
+  })
+}
+
+// P8 is unclear, is too coarse, is out of reach, or is from before the first point.
+test "one conflict that isn't a point of the track brings back the full warning" with scenarios {
+  with_moving_beacons(() => {
+    write_file(
+      "stray",
+      each(
+        line_of("R1", "P8", at(57, -9.6), at(57.1, -9.5), "16:00"),
+        line_of("R1", "P8", at(57, -9.7, 22_000), at(50, 0), "16:00"),
+        line_of("R1", "P8", at(57, -12), at(50, 0), "16:00"),
+        line_of("R1", "P8", at(57, -8.8), at(50, 0), "08:00"),
+      ),
+    )
+    [_, _, _, warning, _, _, last_seen] =
+      output_of("ingest stray").lines() else panic("the warning has three lines")
+    expect warning == "  warning: this position conflicts with 3 of 6 later passes"
+    expect raft_summary.ends_with("{last_seen}\n")
   })
 }
 
@@ -583,6 +690,16 @@ test "an alert that an earlier version recorded gets its warning" with scenarios
     for (name, contents) in old_conflict_store { write_file("data/{name}", contents) }
     expect run_command("open") == CommandResult { stdout: mirror_summary }
     expect run_command("history 1") == CommandResult { stdout: mirror_history }
+  })
+}
+
+// A version that had no tracks wrote this store, so don't make it again.
+const old_raft_store = embed "old_raft_store/"
+
+test "an alert that an earlier version recorded gets its track" with scenarios {
+  with_tool(() => {
+    for (name, contents) in old_raft_store { write_file("data/{name}", contents) }
+    expect run_command("open") == CommandResult { stdout: raft_summary }
   })
 }
 

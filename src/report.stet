@@ -3,6 +3,7 @@ import alerts { Alert }
 import geometry { Candidate }
 import alerts/passes { Pass }
 import alerts/settling { Settlement }
+import alerts/tracking { Track }
 
 pub fn open_alerts(all: [Alert]) -> Text {
   // Nobody in distress is left off the list.
@@ -41,17 +42,18 @@ pub fn summary(alert: Alert) -> Text {
   claim if alert.settlement is some(settlement) { result.contains(place(settlement.position())) }
 
   // A position that's in doubt never looks sound, and a sound one is never put in doubt.
-  claim if alert.settlement is some(settlement) {
+  claim if alert.settlement is some(settlement) and alert.track() is some(track) {
     if alerts.has_conflict(alert) {
       result.starts_with("{heading(alert)}{settled_line(settlement)}  warning: ")
     } else {
-      result == heading(alert) + settled_line(settlement)
+      result == heading(alert) + settled_line(settlement) + last_seen_line(track)
     }
   }
 
   var text = heading(alert)
-  if alert.settlement is some(settlement) {
-    return text + settled_line(settlement) + warning(settlement, alert.later_passes())
+  if alert.settlement is some(settlement) and alert.track() is some(track) {
+    text.add(settled_line(settlement))
+    return text + warning(settlement, alert.later_passes(), track) + last_seen_line(track)
   }
 
   for pass in alert.passes { text.add(candidate_lines(pass)) }
@@ -60,11 +62,21 @@ pub fn summary(alert: Alert) -> Text {
 }
 
 // Returns no text if none of the later passes conflicts with the position.
-fn warning(settlement: Settlement, later: [Pass]) -> Text {
+fn warning(settlement: Settlement, later: [Pass], track: Track) -> Text {
   latest = later.last_where(pass => settlement.conflicts_with(pass)) else return ""
+  if track.follows_all(later, pass => settlement.conflicts_with(pass)) {
+    return "  warning: the beacon seems to have moved\n"
+  }
+
   conflicts = later.count(pass => settlement.conflicts_with(pass)).with_commas()
   total = later.size.with_noun("later pass", "later passes")
   "  warning: this position conflicts with {conflicts} of {total}\n{candidate_lines(latest)}"
+}
+
+// Returns no text if the track has only its first point.
+fn last_seen_line(track: Track) -> Text {
+  if not track.has_second_point() { return "" }
+  "  last seen at {place(track.last.candidate)} (pass {track.last.pass} at {track.last.time})\n"
 }
 
 fn candidate_lines(pass: Pass) -> Text {

@@ -36,6 +36,18 @@ pub fn follow(first: Sighting, passes: [Pass], top_speed: Knots) -> Track {
   track
 }
 
+pub fn Track.has_second_point(self) -> Bool { @steps.any(step => step.verdict is :point(_)) }
+
+// Returns whether each of these passes that's wanted gave a point after the first.
+pub fn Track.follows_all(self, passes: [Pass], is_wanted: fn(Pass) -> Bool) -> Bool {
+  var followed = Set<Name>()
+  for step in @steps {
+    if step.verdict is :point(_) { _ = followed.add(step.pass.id.name) }
+  }
+
+  passes.all(pass => not is_wanted(pass) or followed.has(pass.id.name))
+}
+
 fn Track.add(edit self, take pass: Pass) {
   verdict = judge(@last, pass, @top_speed)
   if verdict is :point(candidate) {
