@@ -21,6 +21,7 @@ type Command =
   | open                     // list the open alerts
   | ambiguous                // list the open alerts that no pass has settled
   | history(alert: AlertId)  // show each pass of one alert
+  | track(alert: AlertId)    // follow a settled alert's beacon from pass to pass
   | close(alert: AlertId)    // close an alert that a rescue team has taken over
 
 type Files = List<cli.File> where it.size > 0
@@ -80,6 +81,13 @@ fn run(folder: Path, command: Command) -> Answer {
         and result.output == report.ambiguous_alerts(stored.all)
       :history(id) => last store.load(folder) returned stored
         and result.output == if stored.get(id) is some(alert) { report.history(alert) } else { "" }
+      :track(id) => last store.load(folder) returned stored
+        and result.output
+          == if stored.get(id) is some(alert) and alert.track() is some(track) {
+            report.track_listing(alert, track)
+          } else {
+            ""
+          }
       :close(id) => last store.close(folder, id, _) returned stored
         and result.output == if stored.get(id) is some(alert) { report.summary(alert) } else { "" }
     }
@@ -89,14 +97,25 @@ fn run(folder: Path, command: Command) -> Answer {
     :ingest(files) => ingest(folder, files)
     :open => Answer { output: report.open_alerts(store.load(folder).all) }
     :ambiguous => Answer { output: report.ambiguous_alerts(store.load(folder).all) }
-    :history(id) => show_one(store.load(folder), id, report.history)
-    :close(id) => show_one(store.close(folder, id, Clock.now()), id, report.summary)
+    :history(id) => show_one(store.load(folder), id, show_history)
+    :track(id) => show_one(store.load(folder), id, show_track)
+    :close(id) => show_one(store.close(folder, id, Clock.now()), id, show_summary)
   }
 }
 
-fn show_one(stored: Alerts, id: AlertId, show: fn(Alert) -> Text) -> Answer {
+fn show_one(stored: Alerts, id: AlertId, show: fn(Alert) -> Answer) -> Answer {
   alert = stored.get(id) else return Answer { refusals: ["there's no alert {id}"] }
-  Answer { output: show(alert) }
+  show(alert)
+}
+
+fn show_summary(alert: Alert) -> Answer { Answer { output: report.summary(alert) } }
+
+fn show_history(alert: Alert) -> Answer { Answer { output: report.history(alert) } }
+
+fn show_track(alert: Alert) -> Answer {
+  track = alert.track()
+    else return Answer { refusals: ["alert {alert.id} is ambiguous, so it has no track"] }
+  Answer { output: report.track_listing(alert, track) }
 }
 
 fn ingest(folder: Path, files: [cli.File]) -> Answer {

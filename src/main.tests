@@ -523,29 +523,86 @@ test "one conflict that isn't a point of the track brings back the full warning"
   })
 }
 
+const raft_track = """
+  track at up to 10 kn
+    pass P2 at 2027-01-07T10:00:00.000Z: 57.000000, -9.060000 within 4000 m
+    pass P3 at 2027-01-07T11:00:00.000Z: unclear
+    pass P4 at 2027-01-07T12:00:00.000Z: 57.010000, -9.180000 within 4000 m
+    pass P5 at 2027-01-07T13:00:00.000Z: too coarse
+    pass P6 at 2027-01-07T14:00:00.000Z: 57.010000, -9.300000 within 4000 m
+    pass P7 at 2027-01-07T15:00:00.000Z: 57.020000, -9.360000 within 3000 m
+    drift 2.0 kn toward 277 degrees
+
+  """
+
+test "a track lists each pass that was taken and the drift, even once it's closed" with scenarios {
+  with_moving_beacons(() => {
+    expect run_command("track 1") == CommandResult { stdout: raft_summary + raft_track }
+    _ = run_command("close 1")
+    expect output_of("track 1") == raft_summary.replace("open", "closed") + raft_track
+  })
+}
+
+test "a track whose ends agree shows no drift" with scenarios {
+  with_moving_beacons(() => {
+    expect output_of("track 3") == date_line_summary + """
+      track at up to 10 kn
+        pass P1 at 2027-01-07T09:00:00.000Z: -40.000000, 179.990000 within 2000 m
+        pass P10 at 2027-01-07T11:00:00.000Z: -40.010000, 179.980000 within 5000 m
+        pass P9 at 2027-01-07T11:00:00.000Z: -40.000000, -179.970000 within 5000 m
+        pass P11 at 2027-01-07T12:00:00.000Z: out of reach
+        no drift shown
+
+      """
+  })
+}
+
+test "a track with one point shows no drift" with scenarios {
+  with_two_alerts(() => {
+    _ = run_command("ingest second")
+    expect output_of("track 1") == settled_1 + """
+      track at up to 10 kn
+        pass P2 at 2027-01-07T09:15:00.000Z: 0.000000, 1.000000 within 5000 m
+        no drift shown
+
+      """
+  })
+}
+
+test "an ambiguous alert has no track" with scenarios {
+  with_moving_beacons(() => {
+    expect run_command("track 4") == CommandResult {
+      exit_code: 1,
+      stderr: "beacons: alert 4 is ambiguous, so it has no track\n",
+    }
+  })
+}
+
 test "an alert that doesn't exist is refused" with scenarios {
   with_two_alerts(() => {
-    expect run_command(each("history 3", "close 3"))
+    expect run_command(each("history 3", "track 3", "close 3"))
       == CommandResult { exit_code: 1, stderr: "beacons: there's no alert 3\n" }
   })
 }
 
 test "a folder with no store isn't taken for one with no alerts" with scenarios {
   with_tool(() => {
-    expect run_command(each("open", "ambiguous", "history 1", "close 1")) == CommandResult {
-      exit_code: 3,
-      stderr: "beacons: data: no passes have been ingested into this folder\n",
-    }
+    expect run_command(each("open", "ambiguous", "history 1", "track 1", "close 1"))
+      == CommandResult {
+        exit_code: 3,
+        stderr: "beacons: data: no passes have been ingested into this folder\n",
+      }
   })
 }
 
 test "an ingest in the wrong folder doesn't leave what looks like a quiet day" with scenarios {
   with_tool(() => {
     expect run_command("ingest missing").exit_code == 1
-    expect run_command(each("open", "ambiguous", "history 1", "close 1")) == CommandResult {
-      exit_code: 3,
-      stderr: "beacons: data: no passes have been ingested into this folder\n",
-    }
+    expect run_command(each("open", "ambiguous", "history 1", "track 1", "close 1"))
+      == CommandResult {
+        exit_code: 3,
+        stderr: "beacons: data: no passes have been ingested into this folder\n",
+      }
   })
 }
 
@@ -700,6 +757,7 @@ test "an alert that an earlier version recorded gets its track" with scenarios {
   with_tool(() => {
     for (name, contents) in old_raft_store { write_file("data/{name}", contents) }
     expect run_command("open") == CommandResult { stdout: raft_summary }
+    expect run_command("track 1") == CommandResult { stdout: raft_summary + raft_track }
   })
 }
 

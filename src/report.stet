@@ -3,7 +3,7 @@ import alerts { Alert }
 import geometry { Candidate }
 import alerts/passes { Pass }
 import alerts/settling { Settlement }
-import alerts/tracking { Track }
+import alerts/tracking { Track, Verdict }
 
 pub fn open_alerts(all: [Alert]) -> Text {
   // Nobody in distress is left off the list.
@@ -109,6 +109,29 @@ pub fn history(alert: Alert) -> Text {
 
   if alert.closed_at is some(time) { text.add("  closed at {time}\n") }
   text
+}
+
+// Shows the summary, and then what each pass is to the track.
+pub fn track_listing(alert: Alert, track: Track) -> Text {
+  var text = summary(alert) + "track at up to {track.top_speed} kn\n"
+  text.add(track_line(track.first.pass, track.first.time, :point(track.first.candidate)))
+  for step in track.steps {
+    text.add(track_line(step.pass.id.name, step.pass.time, step.verdict))
+  }
+
+  drift = track.drift() else return text + "  no drift shown\n"
+  text + "  drift {drift.knots.to_fixed(1)} kn toward {drift.bearing} degrees\n"
+}
+
+fn track_line(pass: Str, time: Moment, verdict: Verdict) -> Text {
+  finding = match verdict {
+    :out_of_reach => "out of reach"
+    :unclear => "unclear"
+    :too_coarse => "too coarse"
+    :point(candidate) => place(candidate)
+  }
+
+  "  pass {pass} at {time}: {finding}\n"
 }
 
 fn heading(alert: Alert) -> Text {

@@ -1,7 +1,7 @@
 // The rule that follows a beacon from its settled position, one pass at a time.
 pub module
 
-import geometry { Candidate }
+import geometry { Bearing, Candidate }
 import ./passes { Name, Pass }
 
 pub type Knots = Int where 0 <= it <= 999
@@ -46,6 +46,16 @@ pub fn Track.follows_all(self, passes: [Pass], is_wanted: fn(Pass) -> Bool) -> B
   }
 
   passes.all(pass => not is_wanted(pass) or followed.has(pass.id.name))
+}
+
+pub data Drift { knots: F64, bearing: Bearing }
+
+// Returns none if the last point agrees with the first, as it does when they're the same.
+pub fn Track.drift(self) -> Drift? {
+  if geometry.agree(@first.candidate, @last.candidate) { return none }
+  (from, to) = (@first.candidate.center, @last.candidate.center)
+  knots = geometry.distance(from, to) / meters_covered(1, @last.time - @first.time)
+  Drift { knots, bearing: geometry.bearing(from, to) }
 }
 
 fn Track.add(edit self, take pass: Pass) {

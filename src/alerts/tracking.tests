@@ -65,6 +65,17 @@ test "an allowance runs from the last point, and not from the last pass" {
   expect track.last == Sighting { pass: "P2", time: Moment.epoch() + 2h, candidate: spot(0.4) }
 }
 
+test "drift is from the first point to the last, unless they agree" {
+  away = pass_after(2h, "P1", spot(0.3), spot(10))
+  back = pass_after(4h, "P2", spot(0.08), spot(10))
+  stray = pass_after(3h, "P3", spot(5), spot(10))
+  expect follow(start(), [], 10).drift() is none
+  expect follow(start(), [away, back], 10).drift() is none
+
+  drift = follow(start(), [away, stray], 10).drift() else panic("the beacon has drifted")
+  expect drift.knots.to_fixed(3) == "9.006" and drift.bearing == 90
+}
+
 test "a track crosses the date line and the pole" {
   (from, to) = each((at(-40, 179.9), at(-40, -179.9)), (at(89.9, 0), at(89.9, 180)))
   first = Sighting { ..start(), candidate: from }

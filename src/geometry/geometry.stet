@@ -6,6 +6,7 @@ pub type Degrees = Decimal(6)
 pub type Latitude = Degrees where -90 <= it <= 90
 pub type Longitude = Degrees where -180 <= it <= 180
 pub type Meters = Int where it >= 0
+pub type Bearing = Int where 0 <= it < 360
 
 pub data Point { latitude: Latitude, longitude: Longitude }
 
@@ -39,6 +40,17 @@ pub fn distance(a: Point, b: Point) -> F64 {
   // For opposite points, rounding can take the sum just past 1, where asin has no value.
   haversine_of_angle = min(haversine(north) + narrowing * haversine(east), 1.0)
   2.0 * haversine_of_angle.sqrt().asin() * mean_earth_radius
+}
+
+// Returns the direction in which the great circle to `to` starts, in whole degrees from north.
+pub fn bearing(from: Point, to: Point) -> Bearing {
+  start = radians(from.latitude)
+  end = radians(to.latitude)
+  turn = radians(to.longitude - from.longitude)
+  east = turn.sin() * end.cos()
+  north = start.cos() * end.sin() - start.sin() * end.cos() * turn.cos()
+  degrees = east.atan2(north).to_degrees().round().to_int() else panic("an angle is finite")
+  degrees.floor_mod(360)
 }
 
 fn haversine(angle: F64) -> F64 { (angle / 2.0).sin().powi(2) }

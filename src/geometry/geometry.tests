@@ -33,6 +33,20 @@ test "opposite points are half the Earth apart" (point: Point) {
   expect whole_meters(point, at(-point.latitude, longitude)) == 20_015_115
 }
 
+test bearing {
+  at(0, 0), at(1, 0)           => 0
+  at(0, 0), at(0, 1)           => 90
+  at(0, 0), at(-1, 0)          => 180
+  at(0, 0), at(0, -1)          => 270
+  at(0, 0), at(1, -0.008)      => 0
+  at(0, 0), at(1, -0.009)      => 359
+  at(0, 179.5), at(0, -179.5)  => 90
+  at(0, 180), at(-1, -180)     => 180
+  at(60, 0), at(60, 90)        => 49
+  at(89.5, 10), at(89.5, -170) => 0
+  at(90, 10), at(89, 10)       => 180
+}
+
 test "candidates agree up to the sum of their radii, and not a meter further" {
   a = Candidate { center: at(0, 0), radius: 100_000 }
   expect agree(a, Candidate { center: at(1, 0), radius: 11_196 })
