@@ -56,7 +56,8 @@
 - At a pole, a bearing is taken as if from just short of it, on the longitude that the pass gave.
 - A top speed belongs to one alert. A closed alert keeps its own, and the beacon's next alert starts
   at 10 knots.
-- Once a speed has been set in a folder, a version that has no `speed` command refuses it as damaged.
+- A speed may have a sign or leading zeros, as `+5` and `007` do, but no decimal point.
+- Once a speed has been set in a folder, a version that has no `speed` command refuses to open it.
 - Names are shown in upper case. Blank lines and unknown fields in a pass file are ignored.
 - Alerts are numbered from 1 as they open, and listed in that order. A number is never reused.
 - An ambiguous alert can be closed. Closing an alert again succeeds, and keeps the first time.

@@ -6,6 +6,7 @@ import io
 import store
 import system
 import alerts/passes { Pass }
+import alerts/tracking { Knots }
 import server/wal
 import ./pass_file
 import ./report
@@ -17,12 +18,13 @@ data Options {
 }
 
 type Command =
-  | ingest(files: Files)     // record the passes in these files
-  | open                     // list the open alerts
-  | ambiguous                // list the open alerts that no pass has settled
-  | history(alert: AlertId)  // show each pass of one alert
-  | track(alert: AlertId)    // follow a settled alert's beacon from pass to pass
-  | close(alert: AlertId)    // close an alert that a rescue team has taken over
+  | ingest(files: Files)                 // record the passes in these files
+  | open                                 // list the open alerts
+  | ambiguous                            // list the open alerts that no pass has settled
+  | history(alert: AlertId)              // show each pass of one alert
+  | track(alert: AlertId)                // follow a settled alert's beacon from pass to pass
+  | speed(alert: AlertId, knots: Knots)  // set the top speed that an alert's track allows
+  | close(alert: AlertId)                // close an alert that a rescue team has taken over
 
 type Files = List<cli.File> where it.size > 0
 
@@ -88,6 +90,13 @@ fn run(folder: Path, command: Command) -> Answer {
           } else {
             ""
           }
+      :speed(id, knots) => last store.set_speed(folder, id, knots) returned stored
+        and result.output
+          == if stored.get(id) is some(alert) and alert.is_open() {
+            report.summary(alert)
+          } else {
+            ""
+          }
       :close(id) => last store.close(folder, id, _) returned stored
         and result.output == if stored.get(id) is some(alert) { report.summary(alert) } else { "" }
     }
@@ -99,6 +108,7 @@ fn run(folder: Path, command: Command) -> Answer {
     :ambiguous => Answer { output: report.ambiguous_alerts(store.load(folder).all) }
     :history(id) => show_one(store.load(folder), id, show_history)
     :track(id) => show_one(store.load(folder), id, show_track)
+    :speed(id, knots) => show_one(store.set_speed(folder, id, knots), id, show_if_open)
     :close(id) => show_one(store.close(folder, id, Clock.now()), id, show_summary)
   }
 }
@@ -109,6 +119,14 @@ fn show_one(stored: Alerts, id: AlertId, show: fn(Alert) -> Answer) -> Answer {
 }
 
 fn show_summary(alert: Alert) -> Answer { Answer { output: report.summary(alert) } }
+
+fn show_if_open(alert: Alert) -> Answer {
+  if alert.is_open() {
+    show_summary(alert)
+  } else {
+    Answer { refusals: ["alert {alert.id} is closed"] }
+  }
+}
 
 fn show_history(alert: Alert) -> Answer { Answer { output: report.history(alert) } }
 

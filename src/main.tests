@@ -578,16 +578,76 @@ test "an ambiguous alert has no track" with scenarios {
   })
 }
 
+const followed_vessel_summary = """
+  alert 2, beacon V2: open, settled, 4 passes
+    settled at 0.040000, 0.000000 within 5000 m (passes P1 and P2 agree)
+    warning: the beacon seems to have moved
+    last seen at 0.790000, -0.004000 within 5000 m (pass P4 at 2027-01-07T12:10:00.000Z)
+
+  """
+
+test "the whole track follows a new top speed, and no other alert's does" with scenarios {
+  with_moving_beacons(() => {
+    expect run_command("speed 2 20") == CommandResult { stdout: followed_vessel_summary }
+    power_loss()
+    expect output_of("track 2") == followed_vessel_summary + """
+      track at up to 20 kn
+        pass P2 at 2027-01-07T09:10:00.000Z: 0.040000, 0.000000 within 5000 m
+        pass P3 at 2027-01-07T11:10:00.000Z: 0.540000, 0.000000 within 5000 m
+        pass P4 at 2027-01-07T12:10:00.000Z: 0.790000, -0.004000 within 5000 m
+        drift 15.0 kn toward 0 degrees
+
+      """
+
+    expect output_of("track 1") == raft_summary + raft_track
+
+    // At 0 knots both later passes are out of reach, and at 999 they're unclear.
+    expect output_of(each("speed 2 0", "speed 2 999")) == lost_vessel_summary
+  })
+}
+
+test "a speed is a whole number from 0 to 999" with scenarios {
+  with_moving_beacons(() => {
+    refused =
+      run_command("speed 2 {each("1000", "-1", "20.5", "20.0", "2e1", "fast", "", "20 20")}")
+    expect refused.exit_code == 2 and refused.stdout.is_empty()
+    expect output_of("track 2").contains("track at up to 10 kn\n")
+  })
+}
+
+test "an ambiguous alert keeps its speed for when it settles" with scenarios {
+  with_two_alerts(() => {
+    expect run_command("speed 1 35") == CommandResult { stdout: ambiguous_1 }
+    _ = run_command("ingest second")
+    expect output_of("track 1").starts_with("{settled_1}track at up to 35 kn\n")
+  })
+}
+
+test "a closed alert keeps its speed, and the beacon's next alert starts at 10 knots"
+    with scenarios {
+  with_moving_beacons(() => {
+    _ = output_of("speed 2 20")
+    _ = output_of("close 2")
+    expect run_command("speed 2 30")
+      == CommandResult { exit_code: 1, stderr: "beacons: alert 2 is closed\n" }
+    expect output_of("track 2").contains("track at up to 20 kn\n")
+
+    write_file("again", line("V2", "P5", 1, 10) + line("V2", "P6", 1, 20))
+    _ = output_of("ingest again")
+    expect output_of("track 5").contains("track at up to 10 kn\n")
+  })
+}
+
 test "an alert that doesn't exist is refused" with scenarios {
   with_two_alerts(() => {
-    expect run_command(each("history 3", "track 3", "close 3"))
+    expect run_command(each("history 3", "track 3", "speed 3 20", "close 3"))
       == CommandResult { exit_code: 1, stderr: "beacons: there's no alert 3\n" }
   })
 }
 
 test "a folder with no store isn't taken for one with no alerts" with scenarios {
   with_tool(() => {
-    expect run_command(each("open", "ambiguous", "history 1", "track 1", "close 1"))
+    expect run_command(each("open", "ambiguous", "history 1", "track 1", "speed 1 20", "close 1"))
       == CommandResult {
         exit_code: 3,
         stderr: "beacons: data: no passes have been ingested into this folder\n",
@@ -598,7 +658,7 @@ test "a folder with no store isn't taken for one with no alerts" with scenarios 
 test "an ingest in the wrong folder doesn't leave what looks like a quiet day" with scenarios {
   with_tool(() => {
     expect run_command("ingest missing").exit_code == 1
-    expect run_command(each("open", "ambiguous", "history 1", "track 1", "close 1"))
+    expect run_command(each("open", "ambiguous", "history 1", "track 1", "speed 1 20", "close 1"))
       == CommandResult {
         exit_code: 3,
         stderr: "beacons: data: no passes have been ingested into this folder\n",
@@ -645,6 +705,21 @@ test "whatever fails, an ingest records all of its passes once, or none" with sc
 
 test "whatever fails, an alert is closed or left as it was" with scenarios {
   with_two_alerts(() => check_all_or_nothing("close 1", reads: ["open"]))
+}
+
+test "whatever fails, a speed is set or left as it was" with scenarios {
+  with_moving_beacons(() => check_all_or_nothing("speed 2 20", reads: ["track 2"]))
+}
+
+test "a speed that any command has shown survives a power cut" with scenarios {
+  with_moving_beacons(() => {
+    first_answer = simulate(() => run_command("speed 2 20"))
+    next_answer = if each(true, false) { run_command("track 2").stdout } else { "" }
+    power_loss()
+    if (first_answer.stdout + next_answer).contains("last seen") {
+      expect output_of("track 2").starts_with("{followed_vessel_summary}track at up to 20 kn\n")
+    }
+  })
 }
 
 test "whatever fails in the very first ingest, running it again finishes it" with scenarios {
@@ -758,6 +833,8 @@ test "an alert that an earlier version recorded gets its track" with scenarios {
     for (name, contents) in old_raft_store { write_file("data/{name}", contents) }
     expect run_command("open") == CommandResult { stdout: raft_summary }
     expect run_command("track 1") == CommandResult { stdout: raft_summary + raft_track }
+    _ = output_of("speed 1 3")
+    expect output_of("track 1").contains("track at up to 3 kn\n")
   })
 }
 
@@ -772,6 +849,14 @@ test "two commands at once act as if one ran after the other" (
   second: Concurrent,
 ) with scenarios {
   with_two_alerts(() => check_concurrent(first.arguments, second.arguments, reads: ["open"]))
+}
+
+test "a speed and another command at once act as if one ran after the other" with scenarios {
+  with_moving_beacons(() => {
+    write_file("next", line_of("V2", "P5", at(1.04, 0), at(9, 9), "13:10"))
+    other = each("speed 2 30", "close 2", "ingest next", "track 2")
+    check_concurrent("speed 2 20", other, reads: ["track 2"])
+  })
 }
 
 test "two ingests at once create one store" with scenarios {

@@ -5,7 +5,7 @@ import geometry
 import ./model { PlainAlert }
 import ./passes { Name, Pass, PassId }
 import ./settling { Settlement }
-import ./tracking { Sighting, Track }
+import ./tracking { Knots, Sighting, Track }
 
 // Alerts are numbered from 1, in the order that they were opened.
 pub type AlertId = Int where it >= 1
@@ -16,6 +16,7 @@ pub data Alert {
   passes: List<Pass> = [],  // in the order that they were fed
   settlement: Settlement? = none,
   closed_at: Moment? = none,
+  top_speed: Knots = tracking.default_top_speed,
 }
 
 pub fn Alert.is_open(self) -> Bool { @closed_at is none }
@@ -37,7 +38,7 @@ pub fn Alert.track(self) -> Track? {
   source = @passes.first_where(pass => pass.id.name == fix.pass)
     else panic("an alert has the pass that gave its position")
   first = Sighting { pass: fix.pass, time: source.time, candidate: fix.candidate }
-  tracking.follow(first, @passes, tracking.default_top_speed)
+  tracking.follow(first, @passes, @top_speed)
 }
 
 // Where a pass is kept: the indexes of its alert, and of the pass in that alert.
@@ -81,6 +82,7 @@ pub spec fn are_modeled_by(all: [Alert], plain: [PlainAlert]) -> Bool {
       and alert.passes == plain[index].passes
       and alert.settlement == plain[index].settlement
       and alert.closed_at == plain[index].closed_at
+      and alert.top_speed == plain[index].top_speed
   }
 }
 
@@ -148,7 +150,10 @@ pub fn Alerts.get(self, id: AlertId) -> read Alert? {
 
 // A change holds what was decided, and not only what was asked. So applying it again gives the same
 // alerts, even in a later version whose rule for settling is different.
-pub type Change = add_pass(pass: Pass, settlement: Settlement?) | close(id: AlertId, at: Moment)
+pub type Change =
+  | add_pass(pass: Pass, settlement: Settlement?)
+  | close(id: AlertId, at: Moment)
+  | set_speed(id: AlertId, top_speed: Knots)
 
 // Returns the alert that has this pass, and the pass as it was first reported.
 pub fn Alerts.find_pass(self, id: PassId) -> (AlertId, Pass)? {
@@ -195,6 +200,14 @@ pub fn Alerts.plan_closure(self, id: AlertId, now: Moment) -> Change? {
   if @is_open(id) { :close(id, now) } else { none }
 }
 
+// Returns the change that sets this alert's top speed, or none if there's no such open alert.
+pub fn Alerts.plan_speed(self, id: AlertId, top_speed: Knots) -> Change? {
+  claim (result is none) == not (id <= @all.size and @all[id - 1].is_open())
+  claim if result is some(change) { @allows(change) and change == :set_speed(id, top_speed) }
+
+  if @is_open(id) { :set_speed(id, top_speed) } else { none }
+}
+
 // Returns whether the change keeps the rules. A planned one does, but one from a log is checked.
 pub fn Alerts.allows(self, change: Change) -> Bool {
   claim result == model.is_allowed(model.outcome(@changes), change)
@@ -202,7 +215,7 @@ pub fn Alerts.allows(self, change: Change) -> Bool {
   match change {
     :add_pass(pass, none) => not @places.has(pass.id)
     :add_pass(pass, some(settlement)) => not @places.has(pass.id) and @may_settle(pass, settlement)
-    :close(id, _) => @is_open(id)
+    :close(id, _) | :set_speed(id, _) => @is_open(id)
   }
 }
 
@@ -227,11 +240,16 @@ pub fn Alerts.apply(edit self, change: Change) {
 
   claim if change is :close(id, at) { @all[id - 1].closed_at == at }
 
+  // A speed changes nothing else, so it can't settle an alert or take away a conflict.
+  claim if change is :set_speed(id, top_speed) {
+    @all == (old @all).with_item_at(id - 1, Alert { ..(old @all)[id - 1], top_speed })
+  }
+
   // No other alert changes.
   claim every was in old @all {
     @all[was.id - 1] == was or match change {
       :add_pass(pass, _) => was.beacon == pass.id.beacon
-      :close(id, _) => was.id == id
+      :close(id, _) | :set_speed(id, _) => was.id == id
     }
   }
 
@@ -255,6 +273,7 @@ pub fn Alerts.apply(edit self, change: Change) {
       alert.closed_at = at
       _ = @open_by_beacon.swap_remove(alert.beacon)
     }
+    :set_speed(id, top_speed) => @all[id - 1].top_speed = top_speed
   }
 }
 
@@ -302,7 +321,7 @@ pub proof fn later_means_fed_once_settled(
   }
 }
 
-// So no pass or closure takes a warning away.
+// So no pass, closure or speed takes a warning away.
 pub proof fn a_conflict_lasts(was: Alert, now: Alert) {
   require is_kept(was, now) and has_conflict(was)
   claim has_conflict(now)

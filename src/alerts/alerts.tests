@@ -79,6 +79,7 @@ test "a change that would break a rule isn't allowed" {
   expect alerts.allows(:add_pass(second, fair))
   expect not alerts.allows(:add_pass(first, none))
   expect not alerts.allows(:close(2, Moment.epoch()))
+  expect not alerts.allows(:set_speed(2, 20))
 
   too_far = Settlement { ..fair, later: Fix { pass: "P2", candidate: spot(20) } }
   made_up = Settlement { ..fair, earlier: Fix { pass: "P1", candidate: spot(0.01) } }
@@ -91,8 +92,15 @@ test "a change that would break a rule isn't allowed" {
 type Few = Int where 0 <= it <= 1
 type Several = Int where 1 <= it <= 5
 data ModelPass { beacon: Few, name: Several, a: Several, b: Several }
-data ModelAlert { passes: List<ModelPass>, place: Int? = none, is_open: Bool = true }
-type Step = feed(ModelPass) | close(Several)
+
+data ModelAlert {
+  passes: List<ModelPass>,
+  place: Int? = none,
+  is_open: Bool = true,
+  top_speed: Int = 10,
+}
+
+type Step = feed(ModelPass) | close(Several) | set_speed(Several, Knots)
 
 fn ModelPass.real(self) -> Pass {
   pass("P{@name}", spot(Degrees(@a)), spot(Degrees(@b)), beacon: "B{@beacon}")
@@ -122,12 +130,17 @@ test "the alerts match a simple model" (steps: List<Step>) {
         alerts.close(id)
         if id <= model.size { model[id - 1].is_open = false }
       }
+      :set_speed(id, knots) => {
+        if alerts.plan_speed(id, knots) is some(change) { alerts.apply(change) }
+        if id <= model.size and model[id - 1].is_open { model[id - 1].top_speed = knots }
+      }
     }
 
     expect alerts.all.size == model.size
     for index, expected in model {
       alert = alerts.all[index]
       expect alert.id == index + 1 and alert.is_open() == expected.is_open
+      expect alert.top_speed == expected.top_speed
       expect alert.passes == expected.passes.map(fed => fed.real())
       expect alert.position() == expected.place.map(place => spot(Degrees(place)))
     }

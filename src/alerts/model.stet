@@ -6,6 +6,7 @@ import geometry
 import ./alerts { Change }
 import ./passes { Name, Pass }
 import ./settling { Fix, Settlement }
+import ./tracking { Knots }
 
 // An alert's number is its place in the list, counting from 1.
 pub spec data PlainAlert {
@@ -13,6 +14,7 @@ pub spec data PlainAlert {
   passes: List<Pass>,
   settlement: Settlement?,
   closed_at: Moment?,
+  top_speed: Knots,
 }
 
 // The alerts that these changes lead to, starting from none.
@@ -25,8 +27,15 @@ pub spec fn changed(all: [PlainAlert], change: Change) -> [PlainAlert] {
   match change {
     :add_pass(pass, settlement) => {
       index = find_open(all, pass.id.beacon)
-        else return all
-          + [PlainAlert { beacon: pass.id.beacon, passes: [pass], settlement, closed_at: none }]
+        else return all + [
+          PlainAlert {
+            beacon: pass.id.beacon,
+            passes: [pass],
+            settlement,
+            closed_at: none,
+            top_speed: 10,
+          },
+        ]
 
       was = all[index]
       all.with_item_at(index, PlainAlert {
@@ -37,6 +46,11 @@ pub spec fn changed(all: [PlainAlert], change: Change) -> [PlainAlert] {
     }
     :close(id, at) => if id <= all.size {
       all.with_item_at(id - 1, PlainAlert { ..all[id - 1], closed_at: at })
+    } else {
+      all
+    }
+    :set_speed(id, top_speed) => if id <= all.size {
+      all.with_item_at(id - 1, PlainAlert { ..all[id - 1], top_speed })
     } else {
       all
     }
@@ -58,7 +72,7 @@ pub spec fn is_allowed(all: [PlainAlert], change: Change) -> Bool {
   match change {
     :add_pass(pass, none) => is_new(all, pass)
     :add_pass(pass, some(settlement)) => is_new(all, pass) and can_settle(all, pass, settlement)
-    :close(id, _) => id <= all.size and all[id - 1].closed_at is none
+    :close(id, _) | :set_speed(id, _) => id <= all.size and all[id - 1].closed_at is none
   }
 }
 

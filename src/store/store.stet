@@ -10,6 +10,7 @@ import bytes { Bytes }
 import io
 import alerts/model
 import alerts/passes { Pass }
+import alerts/tracking { Knots }
 import server/wal
 
 const log_name = "alerts"
@@ -80,6 +81,22 @@ pub fn close(folder: Path, id: AlertId, now: Moment) -> Alerts {
   }
 
   update_existing(folder, (edit draft) => _ = draft.make(draft.alerts.plan_closure(id, now)))
+}
+
+// Sets the alert's top speed, if there's such an open one, and returns the alerts.
+pub fn set_speed(folder: Path, id: AlertId, top_speed: Knots) -> Alerts {
+  claim if succeeds { is_logged(result, folder) }
+  claim if succeeds { not result.all.is_empty() }
+  claim if succeeds {
+    last open(_, replayed) returned _
+      and if replayed.alerts.get(id) is some(alert) and alert.is_open() {
+        result.changes == replayed.alerts.changes + [:set_speed(id, top_speed)]
+      } else {
+        result.changes == replayed.alerts.changes
+      }
+  }
+
+  update_existing(folder, (edit draft) => _ = draft.make(draft.alerts.plan_speed(id, top_speed)))
 }
 
 // This opens the log as a writer does. `wal.read` could return a record that a killed ingest never
