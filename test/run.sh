@@ -46,6 +46,33 @@ expect_open 1 one "conflicts with 100,000 of 100,000 later passes"
 "$PROGRAM" --data one history 1 > out
 [ "$(grep -c "conflicts with the settled position" out)" = 100000 ]
 
+# Those are all from the same time as its first point. Here instead, a beacon on the equator goes
+# east by a thousandth of a degree each minute, and its 100,000 passes are fed from last to first.
+{ passes 1 80 80; passes 2 80 80; } > voyage
+awk 'BEGIN {
+  for (n = 100000; n >= 1; n--) {
+    minute = n + 6 * 1440 + 555
+    day = int(minute / 1440)
+    month = day < 31 ? 1 : day < 59 ? 2 : 3
+    day -= month == 1 ? 0 : month == 2 ? 31 : 59
+    printf "{\"beacon\":\"B80\",\"pass\":\"Q%d\",", n
+    printf "\"time\":\"2027-%02d-%02dT%02d:%02d:00Z\",", month, day + 1, minute % 1440 / 60, minute % 60
+    printf "\"a\":{\"lat\":0,\"lon\":%.3f,\"radius_m\":50},", n / 1000
+    printf "\"b\":{\"lat\":40,\"lon\":0,\"radius_m\":50}}\n"
+  }
+}' >> voyage
+"$PROGRAM" --data moving ingest voyage > out
+expect_open 1 moving "warning: the beacon seems to have moved"
+expect_open 1 moving "last seen at 0.000000, 100.000000 within 50 m (pass Q100000 at"
+"$PROGRAM" --data moving track 1 > out
+[ "$(grep -c "^  pass Q.* within 50 m$" out)" = 100000 ]
+[ "$(tail -n 1 out)" = "  drift 3.6 kn toward 90 degrees" ]
+
+# At 0 knots, only its first pass is a point.
+"$PROGRAM" --data moving speed 1 0 > out
+"$PROGRAM" --data moving track 1 > out
+[ "$(grep -c "out of reach$" out)" = 99999 ]
+
 # Eight ingests at once each add a pass to the same alerts.
 writers=
 for pass in 1 2 3 4 5 6 7 8; do

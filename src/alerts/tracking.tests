@@ -1,4 +1,4 @@
-import geometry { Meters }
+import geometry { Degrees, Meters }
 import ./samples { at, pass_after, spot }
 
 fn start() -> Sighting {
@@ -80,4 +80,35 @@ test "a track crosses the date line and the pole" {
   (from, to) = each((at(-40, 179.9), at(-40, -179.9)), (at(89.9, 0), at(89.9, 180)))
   first = Sighting { ..start(), candidate: from }
   expect follow(first, [pass_after(1h, "P1", spot(0), to)], 10).last.candidate == to
+}
+
+// Each hour a raft moves up to 0.1 degrees each way, which is under 10 knots. A pass puts it up to
+// 0.03 degrees out, which is within its radius. Its mirror may fall anywhere nearby.
+type Hundredths = Int where -10 <= it <= 10
+type Error = Int where -3 <= it <= 3
+type Offset = Int where -60 <= it <= 60
+type Kilometers = u16 where 4 <= it <= 40
+data Leg { north: Hundredths, east: Hundredths, error: Error, mirror: Offset, radius: Kilometers }
+type Voyage = List<Leg> where it.size <= 20
+
+fn near(north: Int, east: Int, kilometers: u16) -> Candidate {
+  at(Degrees(0.01) * north, Degrees(0.01) * east, kilometers)
+}
+
+test "a raft within its top speed is never out of reach, and never put at a mirror" (legs: Voyage) {
+  var north = 0, east = 0, fed = List<Pass>(), real = List<Candidate>()
+  for hour, leg in legs {
+    north += leg.north
+    east += leg.east
+    real.push(near(north + leg.error, east, leg.radius))
+    mirror = near(north, east + leg.mirror, leg.radius)
+    (a, b) = if hour % 2 == 0 { (real[hour], mirror) } else { (mirror, real[hour]) }
+    fed.push(pass_after((hour + 1) * 1h, "P{hour + 1}", a, b))
+  }
+
+  track = follow(start(), fed.reversed(), 10)
+  expect track.steps.size == legs.size
+  for hour, step in track.steps {
+    expect step.verdict is :unclear | :too_coarse or step.verdict == :point(real[hour])
+  }
 }

@@ -1,0 +1,152 @@
+// Compares summaries and tracks with a plain model, which shares no code with them.
+import alerts { Alerts }
+import geometry { Degrees, Point }
+import alerts/passes { PassId }
+
+// A candidate on the equator. Places are a tenth of a degree apart, which is 11,119.508 m, so no
+// distance here is within a centimeter of a whole number of meters.
+type Place = Int where -4 <= it <= 4
+type Width = Int where 1 <= it <= 3
+data Spot { place: Int, radius: Int }
+
+fn Spot.candidate(self) -> Candidate {
+  center = Point { latitude: 0, longitude: Degrees(0.1) * @place }
+  Candidate { center, radius: @radius }
+}
+
+fn Spot.shown(self) -> Text {
+  "0.000000, {@candidate().center.longitude} within {@radius} m"
+}
+
+fn Spot.millimeters_to(self, other: Spot) -> Int { (@place - other.place).abs() * 11_119_508 }
+
+fn Spot.reaches(self, other: Spot, allowance: Int = 0) -> Bool {
+  @millimeters_to(other) <= (@radius + other.radius + allowance) * 1000
+}
+
+data PlainPass { name: Text, hour: Int, a: Spot, b: Spot }
+
+fn PlainPass.time(self) -> Moment { Moment.epoch() + @hour * 1h }
+
+fn PlainPass.real(self) -> Pass {
+  id = PassId { beacon: "B1", name: @name }
+  Pass { id, time: @time(), a: @a.candidate(), b: @b.candidate() }
+}
+
+// The listing's lines, and each point as its pass and the spot that was chosen.
+data PlainTrack { lines: Text, points: List<(PlainPass, Spot)> }
+
+fn plain_track(first: PlainPass, position: Spot, all: [PlainPass], knots: Int) -> PlainTrack {
+  var lines = "  pass {first.name} at {first.time()}: {position.shown()}\n"
+  var points: List<(PlainPass, Spot)> = [(first, position)]
+  for hour in first.hour + 1..10 {
+    for pass in all.filter(pass => pass.hour == hour).sorted_by(pass => copy pass.name) {
+      (last_pass, last) = points[points.size - 1]
+      allowance = knots * 1852 * (hour - last_pass.hour)
+      finding = match [pass.a, pass.b].filter(spot => last.reaches(spot, allowance)) {
+        [] => "out of reach"
+        [only] if only.radius > last.radius + allowance => "too coarse"
+        [only] => {
+          points.push((pass, only))
+          only.shown()
+        }
+        else => "unclear"
+      }
+
+      lines.add("  pass {pass.name} at {pass.time()}: {finding}\n")
+    }
+  }
+
+  PlainTrack { lines, points }
+}
+
+fn plain_warning(position: Spot, later: [PlainPass], track: PlainTrack) -> Text {
+  conflicts = later.filter(pass => not position.reaches(pass.a) and not position.reaches(pass.b))
+  last = conflicts.last() else return ""
+  if conflicts.all(pass => track.points.any(point => point.0 == pass)) {
+    return "  warning: the beacon seems to have moved\n"
+  }
+
+  noun = if later.size == 1 { "pass" } else { "passes" }
+  "  warning: this position conflicts with {conflicts.size} of {later.size} later {noun}\n"
+    + "  candidate {last.a.shown()} (pass {last.name})\n"
+    + "  candidate {last.b.shown()} (pass {last.name})\n"
+}
+
+fn plain_last_seen(track: PlainTrack) -> Text {
+  [_, .., (pass, spot)] = track.points else return ""
+  "  last seen at {spot.shown()} (pass {pass.name} at {pass.time()})\n"
+}
+
+fn plain_drift(track: PlainTrack) -> Text {
+  [(start, from), .., (end, to)] = track.points else return "  no drift shown\n"
+  if from.reaches(to) { return "  no drift shown\n" }
+  hundredths = from.millimeters_to(to) / (18_520 * (end.hour - start.hour))
+  tenths = (hundredths + 5) / 10
+  bearing = if to.place > from.place { 90 } else { 270 }
+  "  drift {tenths / 10}.{tenths % 10} kn toward {bearing} degrees\n"
+}
+
+// Names go past 9, so that their order as text isn't their order as numbers. A mirror is often far
+// away, or few passes would be points.
+type Hour = Int where 0 <= it <= 9
+type Number = Int where 4 <= it <= 15
+
+data Drawn {
+  number: Number,
+  hour: Hour,
+  place: Place,
+  width: Width,
+  mirror: Place?,
+  is_first: Bool,
+}
+
+type DrawnPasses = List<Drawn> where it.size <= 8
+type Slow = Int where 0 <= it <= 20
+
+fn Drawn.pass(self) -> PlainPass {
+  one = Spot { place: @place, radius: @width * @width * 3000 }
+  other = Spot { place: @mirror else 900, radius: 4000 }
+  (a, b) = if @is_first { (one, other) } else { (other, one) }
+  PlainPass { name: "P{@number}", hour: @hour, a, b }
+}
+
+test "a summary and a track match a plain model" (
+  hours: [Hour; 3],
+  is_earlier_finer: Bool,
+  drawn: DrawnPasses,
+  knots: Slow,
+) {
+  // P1 and P3 settle the alert, at either one's candidate. P2 agrees with neither.
+  earlier = Spot { place: 0, radius: if is_earlier_finer { 2000 } else { 5000 } }
+  settling = Spot { place: 0, radius: 5000 }
+  far = [300, 400, 500].map(place => Spot { place, radius: 5000 })
+  var fed: List<PlainPass> = [
+    PlainPass { name: "P1", hour: hours[0], a: earlier, b: far[0] },
+    PlainPass { name: "P2", hour: hours[1], a: Spot { place: 2, radius: 5000 }, b: far[1] },
+    PlainPass { name: "P3", hour: hours[2], a: far[2], b: settling },
+  ]
+
+  for pass in drawn.map(one => one.pass()) {
+    if fed.all(known => known.name != pass.name) { fed.push(pass) }
+  }
+
+  var stored = Alerts.new()
+  for pass in fed {
+    if stored.plan_pass(pass.real()) is some(change) { stored.apply(change) }
+  }
+
+  if stored.plan_speed(1, knots) is some(change) { stored.apply(change) }
+
+  (first, position) = if is_earlier_finer { (fed[0], earlier) } else { (fed[2], settling) }
+  plain = plain_track(first, position, fed, knots)
+  expected = "alert 1, beacon B1: open, settled, {fed.size} passes\n"
+    + "  settled at {position.shown()} (passes P1 and P3 agree)\n"
+    + plain_warning(position, fed[3..], plain)
+    + plain_last_seen(plain)
+
+  alert = stored.all[0]
+  expect summary(alert) == expected
+  expect alert.track().map(track => track_listing(alert, track))
+    == "{expected}track at up to {knots} kn\n{plain.lines}{plain_drift(plain)}"
+}
