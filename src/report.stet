@@ -50,6 +50,22 @@ pub fn summary(alert: Alert) -> Text {
     }
   }
 
+  // A conflict is only put down to a move if the track accounts for every one of them.
+  claim if alert.settlement is some(settlement)
+      and alert.track() is some(track)
+      and alerts.has_conflict(alert) {
+    if alerts.are_conflicts_followed(alert, track) {
+      result
+        == "{heading(alert)}{settled_line(settlement)}  warning: the beacon seems to have moved\n{last_seen_line(track)}"
+    } else {
+      result.starts_with(
+        "{heading(alert)}{settled_line(settlement)}  warning: this position conflicts with "
+      )
+    }
+  }
+
+  claim if alert.track() is some(track) { result.ends_with(last_seen_line(track)) }
+
   var text = heading(alert)
   if alert.settlement is some(settlement) and alert.track() is some(track) {
     text.add(settled_line(settlement))
@@ -75,6 +91,12 @@ fn warning(settlement: Settlement, later: [Pass], track: Track) -> Text {
 
 // Returns no text if the track has only its first point.
 fn last_seen_line(track: Track) -> Text {
+  claim if any step in track.steps { step.verdict is :point(_) } {
+    result.starts_with("  last seen at {place(track.last.candidate)} (pass ")
+  } else {
+    result.is_empty()
+  }
+
   if not track.has_second_point() { return "" }
   "  last seen at {place(track.last.candidate)} (pass {track.last.pass} at {track.last.time})\n"
 }
@@ -113,6 +135,9 @@ pub fn history(alert: Alert) -> Text {
 
 // Shows the summary, and then what each pass is to the track.
 pub fn track_listing(alert: Alert, track: Track) -> Text {
+  // So a track is never shown without the alert's warning.
+  claim result.starts_with(summary(alert))
+
   var text = summary(alert) + "track at up to {track.top_speed} kn\n"
   text.add(track_line(track.first.pass, track.first.time, :point(track.first.candidate)))
   for step in track.steps {

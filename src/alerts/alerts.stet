@@ -33,6 +33,22 @@ pub fn Alert.later_passes(self) -> [Pass] {
 
 // Returns none if the alert is ambiguous. A track is never stored, since any pass may change it.
 pub fn Alert.track(self) -> Track? {
+  claim (result is none) == (@settlement is none)
+  claim if result is some(track) and @settlement is some(settlement) {
+    track.top_speed == @top_speed
+      and track.is_made_from(@passes)
+      and track.first.candidate == settlement.position()
+      and track.first.pass
+        == if settlement.position() == settlement.later.candidate {
+          settlement.later.pass
+        } else {
+          settlement.earlier.pass
+        }
+      and any pass in @passes {
+        pass.id.name == track.first.pass and pass.time == track.first.time
+      }
+  }
+
   settlement = try @settlement
   fix = settlement.chosen()
   source = @passes.first_where(pass => pass.id.name == fix.pass)
@@ -123,6 +139,17 @@ pub spec fn has_conflict(alert: Alert) -> Bool {
     is_later(alert, index)
       and not geometry.agree(settlement.position(), pass.a)
       and not geometry.agree(settlement.position(), pass.b)
+  }
+}
+
+// Every later pass that conflicts gave a point of the track.
+pub spec fn are_conflicts_followed(alert: Alert, track: Track) -> Bool {
+  settlement = alert.settlement else return true
+  every index, pass in alert.passes {
+    not is_later(alert, index)
+      or geometry.agree(settlement.position(), pass.a)
+      or geometry.agree(settlement.position(), pass.b)
+      or track.has_point_from(pass.id.name)
   }
 }
 
@@ -302,6 +329,14 @@ pub proof fn later_changes_keep_the_alerts(before: Alerts, later: [Change], now:
   claim are_kept(before.all, now.all)
 
   model.later_changes_keep(before.changes, later)
+}
+
+// A track depends on nothing else, so it comes back too.
+pub proof fn same_changes_give_the_same_tracks(before: Alerts, restarted: Alerts, index: Size) {
+  require before.changes == restarted.changes and index < before.all.size
+  claim before.all[index].track() == restarted.all[index].track()
+
+  same_changes_give_the_same_alerts(before, restarted)
 }
 
 // `is_later` goes by names, but it comes to this: the alert was already settled when it got the

@@ -24,14 +24,49 @@ pub type Track {
   pub readonly steps: List<Step> = [],
   pub readonly last: Sighting,  // the same as `first` until there's a second point
 }
+  // Each pass was judged from the last point before it.
+  claim @last == last_point(@first, @steps)
+  claim every index, step in @steps {
+    step.verdict == judge(last_point(@first, @steps[..index]), step.pass, @top_speed)
+  }
+
+pub spec fn last_point(first: Sighting, steps: [Step]) -> Sighting {
+  step = steps.last() else return first
+  :point(candidate) = step.verdict else return last_point(first, steps[..steps.size - 1])
+  Sighting { pass: step.pass.id.name, time: step.pass.time, candidate }
+}
+
+// The pass of this name gave a point after the first.
+pub spec fn Track.has_point_from(self, name: Name) -> Bool {
+  any step in @steps { step.pass.id.name == name and step.verdict is :point(_) }
+}
+
+// The steps are those of the passes that were observed after the first point, by time and then
+// name.
+pub spec fn Track.is_made_from(self, passes: [Pass]) -> Bool {
+  is_permutation(@steps.map(step => step.pass), passes.filter(pass => pass.time > @first.time))
+    and every index in 1..@steps.size { is_in_order(@steps[index - 1].pass, @steps[index].pass) }
+}
+
+spec fn is_in_order(pass: Pass, next: Pass) -> Bool {
+  pass.time < next.time or (pass.time == next.time and pass.id.name <= next.id.name)
+}
 
 // Takes each pass that was observed after the first point, whenever it was fed.
 pub fn follow(first: Sighting, passes: [Pass], top_speed: Knots) -> Track {
+  claim result.first == first and result.top_speed == top_speed and result.is_made_from(passes)
+
   var taken = passes.filter(pass => pass.time > first.time)
   taken.sort_by(pass => (pass.time, pass.id.name[..]))
 
   var track = Track { top_speed, first, last: first }
-  for pass in take taken { track.add(pass) }
+  spec ordered = taken
+  for index, pass in take taken {
+    invariant track.first == first and track.top_speed == top_speed
+    invariant track.steps.map(step => step.pass) == ordered[..index]
+
+    track.add(pass)
+  }
 
   track
 }
@@ -40,8 +75,17 @@ pub fn Track.has_second_point(self) -> Bool { @steps.any(step => step.verdict is
 
 // Returns whether each of these passes that's wanted gave a point after the first.
 pub fn Track.follows_all(self, passes: [Pass], is_wanted: fn(Pass) -> Bool) -> Bool {
+  claim result == every pass in passes {
+    if is_wanted(pass) { @has_point_from(pass.id.name) }
+  }
+
   var followed = Set<Name>()
-  for step in @steps {
+  for index, step in @steps {
+    invariant every name in followed { @has_point_from(name) }
+    invariant every done in @steps[..index] {
+      if done.verdict is :point(_) { followed.has(done.pass.id.name) }
+    }
+
     if step.verdict is :point(_) { _ = followed.add(step.pass.id.name) }
   }
 
@@ -68,6 +112,21 @@ fn Track.add(edit self, take pass: Pass) {
 }
 
 fn judge(last: Sighting, pass: Pass, top_speed: Knots) -> Verdict {
+  spec a_is_near = is_in_reach(last, pass.time, pass.a, top_speed)
+  spec b_is_near = is_in_reach(last, pass.time, pass.b, top_speed)
+  claim (result is :out_of_reach) == (not a_is_near and not b_is_near)
+  claim (result is :unclear) == (a_is_near and b_is_near)
+  claim if a_is_near != b_is_near {
+    near = if a_is_near { pass.a } else { pass.b }
+    growth = near.radius - last.candidate.radius
+    result
+      == if F64(growth) > allowance_at(last, pass.time, top_speed) {
+        :too_coarse
+      } else {
+        :point(near)
+      }
+  }
+
   allowance = meters_covered(top_speed, pass.time - last.time)
   reaches_a = geometry.are_within(last.candidate, pass.a, allowance)
   reaches_b = geometry.are_within(last.candidate, pass.b, allowance)
@@ -85,4 +144,61 @@ fn judge(last: Sighting, pass: Pass, top_speed: Knots) -> Verdict {
 // It divides last, so that a whole number of meters comes out exactly.
 fn meters_covered(speed: Knots, elapsed: Duration) -> F64 {
   F64(speed * meters_per_nautical_mile) * F64(elapsed.micros()) / F64(1h.micros())
+}
+
+// These two don't use the rule's own helpers or constants, so a slip in those can't hide here.
+pub spec fn is_in_reach(last: Sighting, time: Moment, candidate: Candidate, speed: Knots) -> Bool {
+  geometry.distance(last.candidate.center, candidate.center)
+    <= F64(last.candidate.radius) + F64(candidate.radius) + allowance_at(last, time, speed)
+}
+
+spec fn allowance_at(last: Sighting, time: Moment, speed: Knots) -> F64 {
+  F64(speed * 1852) * F64((time - last.time).micros()) / 3_600_000_000.0
+}
+
+// Each point after the first is in reach of the one before, while its mirror isn't.
+pub proof fn never_guesses(track: Track, index: Size, point: Candidate) {
+  require index < track.steps.size and track.steps[index].verdict == :point(point)
+
+  spec pass = track.steps[index].pass
+  spec before = last_point(track.first, track.steps[..index])
+  spec mirror = if point == pass.a { pass.b } else { pass.a }
+  claim point == pass.a or point == pass.b
+  claim is_in_reach(before, pass.time, point, track.top_speed)
+  claim not is_in_reach(before, pass.time, mirror, track.top_speed)
+}
+
+// While the beacon stays in reach, a rescue team is never told that it was last seen at a mirror,
+// wherever the mirrors fall.
+pub proof fn never_follows_a_mirror(track: Track, real: [Candidate]) {
+  require real.size == track.steps.size
+  require every index, step in track.steps {
+    (real[index] == step.pass.a or real[index] == step.pass.b)
+      and is_in_reach(
+        last_point(track.first, track.steps[..index]),
+        step.pass.time,
+        real[index],
+        track.top_speed,
+      )
+  }
+
+  claim every index, step in track.steps {
+    if step.verdict is :point(point) { point == real[index] }
+  }
+
+  claim track.last == track.first or real.has(track.last.candidate)
+
+  last_point_is_on_the_track(track.first, track.steps)
+}
+
+proof fn last_point_is_on_the_track(first: Sighting, steps: [Step]) {
+  spec last = last_point(first, steps)
+  claim last == first or any step in steps { step.verdict == :point(last.candidate) }
+
+  if not steps.is_empty() { last_point_is_on_the_track(first, steps[..steps.size - 1]) }
+}
+
+pub proof fn order_of_candidates_is_ignored(last: Sighting, pass: Pass, top_speed: Knots) {
+  claim judge(last, pass, top_speed)
+    == judge(last, Pass { ..pass, a: pass.b, b: pass.a }, top_speed)
 }
