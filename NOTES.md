@@ -49,7 +49,7 @@
 - A repeat or a refused pass isn't a later pass, so it never counts toward a warning. A warning's
   numbers have commas from 1,000 up, as the count of passes above it does.
 - A track can take passes that were fed before the alert settled, and the one that settled it. It
-  leaves out any other pass with just the same time as its first point.
+  takes none that has exactly the time of its first point.
 - A track is worked out afresh each time, so a pass that arrives late, or a new speed, can take points
   off it. Either warning can then turn into the other.
 - A beacon that went away and came back seems to have moved, and has no drift shown.
@@ -69,4 +69,4 @@
   the cut is lost. There's one message if the cut is inside a record, whose part is kept in
   alerts.torn, and none if it's between two.
 - Nothing is ever erased, and each command replays the whole log. For a million passes that takes
-  about a second and 700 MB of memory.
+  about a second and 700 MB of memory, and a second or two more if they're all on one track.

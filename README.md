@@ -13,6 +13,8 @@ shows which is real. The alerts are kept in a folder, and survive a power cut.
     tmp/beacons ingest examples/second.jsonl   # settles it
     tmp/beacons open                           # lists the open alerts
     tmp/beacons history 1                      # shows each pass of alert 1
+    tmp/beacons track 1                        # follows its beacon from the settled position
+    tmp/beacons speed 1 20                     # lets that track move at up to 20 knots
     tmp/beacons close 1                        # once a rescue team has it
 
 There, `open` prints:
@@ -54,8 +56,8 @@ which pair wins if several agree.
 
 A settled position never moves, so the alert warns you if the passes go on to say otherwise. Its
 *later passes* are those that it recorded after the one that settled it, in the order of feeding. One
-*conflicts* if neither of its candidates agrees with the position. Then `ingest`, `open` and `close`
-show how many conflict, and the candidates of the last of those to be fed:
+*conflicts* if neither of its candidates agrees with the position. Then the alert's summary
+shows how many conflict, and the candidates of the last of those to be fed:
 
     alert 1, beacon X1: open, settled, 4 passes
       settled at 57.000000, -1.050000 within 5000 m (passes P1 and P2 agree)
@@ -66,6 +68,44 @@ show how many conflict, and the candidates of the last of those to be fed:
 `history` marks each pass that conflicts. The alert is still settled, so it stays off `ambiguous`, and
 the exit code doesn't change. A pass that agrees afterwards doesn't remove the warning.
 
+## When a beacon moves
+
+A settled alert has a *track*. Its first point is the settled position, at the time of the pass that
+gave that candidate. It takes every pass with a later time, whenever it was fed, in order of time and
+then of name.
+
+A pass's *allowance* is the alert's top speed times the time since the track's last point so far. A
+candidate is *in reach* if it's no further from that point than their two radii plus the allowance.
+The pass is:
+- `out of reach` if neither candidate is in reach,
+- `unclear` if both are, even if they agree,
+- `too coarse` if just one is, but its radius is more than that point's radius plus the allowance,
+- otherwise the next point, at the candidate in reach.
+
+Once a track has a second point, the alert's summary ends with its last. If some passes conflict, and
+all of those are points of the track, the warning is one line. `track` prints the summary of an open
+or closed alert, and then the track:
+
+    alert 1, beacon R1: open, settled, 7 passes
+      settled at 57.000000, -9.060000 within 4000 m (passes P1 and P2 agree)
+      warning: the beacon seems to have moved
+      last seen at 57.020000, -9.360000 within 3000 m (pass P7 at 2027-01-07T15:00:00.000Z)
+    track at up to 10 kn
+      pass P2 at 2027-01-07T10:00:00.000Z: 57.000000, -9.060000 within 4000 m
+      pass P3 at 2027-01-07T11:00:00.000Z: unclear
+      pass P4 at 2027-01-07T12:00:00.000Z: 57.010000, -9.180000 within 4000 m
+      pass P5 at 2027-01-07T13:00:00.000Z: too coarse
+      pass P6 at 2027-01-07T14:00:00.000Z: 57.010000, -9.300000 within 4000 m
+      pass P7 at 2027-01-07T15:00:00.000Z: 57.020000, -9.360000 within 3000 m
+      drift 2.0 kn toward 277 degrees
+
+Drift is from the first point to the last, with the great circle's starting bearing. If those points
+agree, or there's only one, the line is `no drift shown`. `track` refuses an ambiguous alert.
+
+An alert's top speed starts at 10 knots. `speed` sets another, a whole number from 0 to 999, and the
+whole track follows it. It's acknowledged once the summary is printed. An ambiguous alert can be given
+one, but a closed alert can't.
+
 ## Limits
 
 - Each pass of a beacon needs one name, never used again for that beacon. A new pass under an old name
@@ -73,7 +113,10 @@ the exit code doesn't change. A pass that agrees afterwards doesn't remove the w
 - An unfinished copy of the folder can lose alerts with no warning.
 - Officers who share a folder must share an account, since only the one that created a store may read
   or write its files.
-- A warning can't say whether the position was wrong or the beacon has moved.
+- A warning can't say for certain whether the position was wrong or the beacon has moved.
+- A track trusts the passes' times and the top speed, so after a long gap a wrong position can look
+  like a move.
+- A beacon too fast ever to settle has no track.
 
 ## What's proved, and what's tested
 
@@ -95,25 +138,40 @@ Proved, of the alerts:
 - An ingest that succeeds has recorded each new pass that it read, and settled what the rule says.
   If they were all repeats, it changes no alert and adds no record. A closure closes just the
   alert that was named.
+- `speed` sets the top speed of just the open alert that was named, and changes nothing else. No top
+  speed affects whether or where an alert settles.
 
 Proved, of the log and the output:
 - A command adds at most one record, and never one that a replay would refuse.
 - A command works out its answer from exactly the alerts that the log's records lead to. Apart from
   help, nothing goes to standard output until the log has accepted the command's record.
-- A restart that gets the same records has every alert exactly as it was. If it gets more, no pass,
-  settlement or closure has been lost.
+- A restart that gets the same records has every alert exactly as it was, with its top speed and its
+  track. If it gets more, no pass, settlement or closure has been lost.
 - `open` and `ambiguous` leave out no alert that belongs on their lists, and a settled alert is listed
   with its position. Neither succeeds in a folder that has never had an alert.
 
 Proved, of warnings:
-- The summary of a settled alert, which `open` lists and `close` prints, has a warning under its
-  position if a later pass conflicts, and ends with that position's line if none does.
+- The summary of a settled alert, which `open`, `track`, `speed` and `close` print, has a warning under
+  its position if a later pass conflicts, whatever the track and the top speed. If none does, nothing
+  follows the position but where the beacon was last seen.
+- That warning says the beacon seems to have moved just when every conflicting pass is a point of the
+  track.
 - `history` has at least one mark if a later pass conflicts.
-- No pass, closure or restart takes a conflict away.
+- No pass, closure, speed or restart takes a conflict away.
+
+Proved, of tracks:
+- A track starts at the settled position, at its pass's time. It takes just the passes with later
+  times, in order, and judges each by the rule above, whichever candidate is `a`.
+- Each point after the first is in reach of the one before, while its mirror isn't.
+- If each pass's true candidate is in reach, no point after the first is a mirror. **If the beacon
+  outruns its top speed, or the alert settled at a mirror, a track can follow mirrors.**
+- A summary gives the last point's position as last seen just when the track has a second point.
 
 The proofs stop at these, which are only tested:
-- **Distances,** and so whether two candidates agree. The tests cover the whole globe, with the poles
-  and the date line. Which pair wins a tie within the same two passes is only tested too.
+- **Distances,** and so whether two candidates agree or one is in reach. The tests cover the whole
+  globe, with the poles and the date line. Which pair wins a tie within the same two passes is only
+  tested too.
+- **Drift,** and that a beacon within its top speed and its radii stays in reach.
 - **That an alert waits** when different earlier passes speak for different sides of the new one.
 - **The disk.** The proofs take it that the log syncs a record before accepting it, and hands each one
   to the next replay once, in order. Tests try that with kills, power cuts, failing disks, damage,
@@ -122,7 +180,8 @@ The proofs stop at these, which are only tested:
 - **Reading** the command line and pass files, and keeping their passes in order.
 - **The rest of the text:** whether an alert is called open or settled, how a position is written, an
   ambiguous alert's candidates, a warning's numbers and candidates, which passes a history marks and
-  all else in it, refusals, all that `ingest` prints, and that a list has nothing extra.
+  all else in it, the pass and time of a last sighting, all that `track` prints after the summary,
+  refusals, all that `ingest` prints, and that a list has nothing extra.
 
 Checked at run time: each start tests every change in the log against the rules, and refuses a damaged
 log. It's proved that this accepts just the records that can be read and keep the rules.
@@ -130,5 +189,5 @@ log. It's proved that this accepts just the records that can be read and keep th
 ## Layout
 
 src/geometry has distances, src/alerts the rules, and src/store the log. The files directly in src/
-are the command. src/alerts/model.stet says what each change means, for the proofs. src/old_store and
-src/old_conflict_store are stores for the tests.
+are the command. src/alerts/model.stet says what each change means, for the proofs. The src/old_*
+folders are stores that earlier versions wrote, for the tests.
