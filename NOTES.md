@@ -1,21 +1,24 @@
 # Notes
 
 ## Open questions
-- Is rule 2 only about the settled position? It's taken that way. A `last seen` line can give a
-  mirror, if a beacon outruns its top speed and only the mirror is in reach. Nothing in that pass
-  tells it from a true move, so no track could rule it out.
+- What should `reopen` do once a new pass has opened another alert for the same beacon? Rule 4 forbids
+  a second open one, so it's refused, and names the alert that's open. The officer can close that one
+  and then reopen the first, but the two aren't merged: passes in one never settle the other, warn of
+  its position or join its track.
 
 ## Rules that must always hold
 1. An alert is settled only when candidates from two different passes lie within the sum of their
    error radii, and its position is one of those two.
 2. If the true candidates of the two passes that settle an alert agree, a rescue team is never sent
-   to the mirror, even if the mirrors agree too. This stops in two places:
+   to the mirror, even if the mirrors agree too. This is about the settled position, and not a `last
+   seen` line, which can give a mirror if a beacon outruns its top speed. It stops in two places:
    - If the true candidates disagree, as when the beacon has moved or a radius is too small, a mirror
      that happens to agree can settle the alert. Only a later pass can show that.
    - Near the ground track, where a pass's own two candidates agree, the position may be either one.
 3. Feeding the same pass twice changes no alert, even after its alert has been closed.
 4. One beacon never has two open alerts at once.
-5. A power cut never loses an acknowledged pass, closure or speed, and never records one twice.
+5. A power cut never loses an acknowledged pass, closure, reopening or speed, and never records one
+   twice.
 6. After a restart every alert is exactly as it was, and so is its track. One that was printed as
    settled comes back settled, at the same position.
 7. Which of a pass's candidates is `a` and which is `b` never decides whether or where an alert
@@ -27,6 +30,8 @@
     one before, while its mirror isn't.
 11. No track or speed changes whether or where an alert settles, or leaves a conflict without a
     warning.
+12. Reopening loses no pass and no record of a closure, and never moves a settled position.
+13. Nothing but `reopen` alters a closed alert.
 
 ## Other rules
 - For settling and conflicts, "later" means fed later. Only a track goes by the passes' times, to the
@@ -45,7 +50,10 @@
 - A beacon's passes are the same if their names are, whatever their times. If one comes again with
   other data, the first report stands and the officer is told, even years after the alert was closed.
   One that comes again with its candidates swapped is a plain repeat.
-- A new pass that's fed after a closure opens a new alert, even if it was observed before the closure.
+- A new pass that's fed while all of its beacon's alerts are closed opens a new alert, even if it was
+  observed before the closure.
+- Any of a beacon's alerts can be reopened while the rest are closed, and not only its latest. New
+  passes then go to the reopened one, and a repeat stays in the alert that has it.
 - A repeat or a refused pass isn't a later pass, so it never counts toward a warning. A warning's
   numbers have commas from 1,000 up, as the count of passes above it does.
 - A track can take passes that were fed before the alert settled, and the one that settled it. It
@@ -57,10 +65,14 @@
 - A top speed belongs to one alert. A closed alert keeps its own, and the beacon's next alert starts
   at 10 knots.
 - A speed may have a sign or leading zeros, as `+5` and `007` do, but no decimal point.
-- Once a speed has been set in a folder, a version that has no `speed` command refuses to open it.
+- Once a speed has been set or an alert reopened in a folder, a version that lacks that command refuses
+  to open it.
 - Names are shown in upper case. Blank lines and unknown fields in a pass file are ignored.
 - Alerts are numbered from 1 as they open, and listed in that order. A number is never reused.
-- An ambiguous alert can be closed. Closing an alert again succeeds, and keeps the first time.
+- An ambiguous alert can be closed. Closing a closed alert or reopening an open one succeeds, and
+  records nothing.
+- `history` has every closure and reopening among the passes, in the order that they were recorded,
+  even if the clock was set back in between.
 - Every command but `ingest` fails until a pass has been recorded in the folder, so that a mistyped
   folder doesn't look like a quiet day. Every command needs to be able to write to the folder.
 - A listing fails when the log can't be made safe, as on a disk that refuses every write or is full
