@@ -10,12 +10,20 @@ import ./tracking { Knots, Sighting, Track }
 // Alerts are numbered from 1, in the order that they were opened.
 pub type AlertId = Int where it >= 1
 
+// A closure that a reopening ended. The alert took no pass in between.
+pub data PastClosure {
+  closed_at: Moment,
+  reopened_at: Moment,
+  pass_count: Int,  // how many passes the alert had then
+}
+
 pub data Alert {
   id: AlertId,
   beacon: Name,
   passes: List<Pass> = [],  // in the order that they were fed
   settlement: Settlement? = none,
-  closed_at: Moment? = none,
+  closed_at: Moment? = none,              // none while it's open
+  past_closures: List<PastClosure> = [],  // in the order that they were recorded
   top_speed: Knots = tracking.default_top_speed,
 }
 
@@ -98,6 +106,7 @@ pub spec fn are_modeled_by(all: [Alert], plain: [PlainAlert]) -> Bool {
       and alert.passes == plain[index].passes
       and alert.settlement == plain[index].settlement
       and alert.closed_at == plain[index].closed_at
+      and alert.past_closures == plain[index].past_closures
       and alert.top_speed == plain[index].top_speed
   }
 }
@@ -117,13 +126,19 @@ pub spec fn are_kept(before: [Alert], now: [Alert]) -> Bool {
   before.size <= now.size and every index, was in before { is_kept(was, now[index]) }
 }
 
-// No pass is lost, a settlement never changes, and nothing about a closed alert does.
+// No pass or closure is lost, and a settlement never changes. Nothing about a closed alert does
+// either, unless its closure is on record as ended by a reopening.
 pub spec fn is_kept(was: Alert, now: Alert) -> Bool {
   now.beacon == was.beacon
     and was.passes.size <= now.passes.size
     and now.passes[..was.passes.size] == was.passes
     and (was.is_ambiguous() or now.settlement == was.settlement)
-    and (was.is_open() or now == was)
+    and was.past_closures.is_prefix_of(now.past_closures)
+    and (was.is_open()
+      or now == was
+      or (now.past_closures.get(was.past_closures.size) is some(ended)
+        and ended.closed_at == was.closed_at
+        and ended.pass_count == was.passes.size))
 }
 
 // The pass at this index was recorded after the one that settled the alert.
@@ -175,12 +190,18 @@ pub fn Alerts.get(self, id: AlertId) -> read Alert? {
   @all.get(id - 1)
 }
 
+pub fn Alerts.open_alert_of(self, beacon: Name) -> AlertId? {
+  index = try @open_by_beacon.get(beacon)
+  index + 1
+}
+
 // A change holds what was decided, and not only what was asked. So applying it again gives the same
 // alerts, even in a later version whose rule for settling is different.
 pub type Change =
   | add_pass(pass: Pass, settlement: Settlement?)
   | close(id: AlertId, at: Moment)
   | set_speed(id: AlertId, top_speed: Knots)
+  | reopen(id: AlertId, at: Moment)
 
 // Returns the alert that has this pass, and the pass as it was first reported.
 pub fn Alerts.find_pass(self, id: PassId) -> (AlertId, Pass)? {
@@ -235,6 +256,14 @@ pub fn Alerts.plan_speed(self, id: AlertId, top_speed: Knots) -> Change? {
   if @is_open(id) { :set_speed(id, top_speed) } else { none }
 }
 
+// Returns the change that reopens this alert, or none if there's no such alert or its beacon
+// already has an open one, which may be this one.
+pub fn Alerts.plan_reopening(self, id: AlertId, now: Moment) -> Change? {
+  claim if result is some(change) { @allows(change) and change == :reopen(id, now) }
+
+  if @may_reopen(id) { :reopen(id, now) } else { none }
+}
+
 // Returns whether the change keeps the rules. A planned one does, but one from a log is checked.
 pub fn Alerts.allows(self, change: Change) -> Bool {
   claim result == model.is_allowed(model.outcome(@changes), change)
@@ -243,10 +272,15 @@ pub fn Alerts.allows(self, change: Change) -> Bool {
     :add_pass(pass, none) => not @places.has(pass.id)
     :add_pass(pass, some(settlement)) => not @places.has(pass.id) and @may_settle(pass, settlement)
     :close(id, _) | :set_speed(id, _) => @is_open(id)
+    :reopen(id, _) => @may_reopen(id)
   }
 }
 
 fn Alerts.is_open(self, id: AlertId) -> Bool { @get(id) is some(alert) and alert.is_open() }
+
+fn Alerts.may_reopen(self, id: AlertId) -> Bool {
+  @get(id) is some(alert) and not @open_by_beacon.has(alert.beacon)
+}
 
 fn Alerts.may_settle(self, pass: Pass, settlement: Settlement) -> Bool {
   index = @open_by_beacon.get(pass.id.beacon) else return false
@@ -276,7 +310,7 @@ pub fn Alerts.apply(edit self, change: Change) {
   claim every was in old @all {
     @all[was.id - 1] == was or match change {
       :add_pass(pass, _) => was.beacon == pass.id.beacon
-      :close(id, _) | :set_speed(id, _) => was.id == id
+      :close(id, _) | :set_speed(id, _) | :reopen(id, _) => was.id == id
     }
   }
 
@@ -301,6 +335,13 @@ pub fn Alerts.apply(edit self, change: Change) {
       _ = @open_by_beacon.swap_remove(alert.beacon)
     }
     :set_speed(id, top_speed) => @all[id - 1].top_speed = top_speed
+    :reopen(id, at) => {
+      edit alert = @all[id - 1]
+      closed_at = alert.closed_at.take() else panic("only a closed alert is reopened")
+      ended = PastClosure { closed_at, reopened_at: at, pass_count: alert.passes.size }
+      alert.past_closures.push(ended)
+      @open_by_beacon[alert.beacon] = id - 1
+    }
   }
 }
 
@@ -356,7 +397,7 @@ pub proof fn later_means_fed_once_settled(
   }
 }
 
-// So no pass, closure or speed takes a warning away.
+// So no pass, closure, reopening or speed takes a warning away.
 pub proof fn a_conflict_lasts(was: Alert, now: Alert) {
   require is_kept(was, now) and has_conflict(was)
   claim has_conflict(now)

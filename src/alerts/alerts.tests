@@ -6,8 +6,12 @@ fn Alerts.feed(edit self, fed: Pass) {
   if @plan_pass(fed) is some(change) { @apply(change) }
 }
 
-fn Alerts.close(edit self, id: AlertId) {
-  if @plan_closure(id, Moment.epoch()) is some(change) { @apply(change) }
+fn Alerts.close(edit self, id: AlertId, now: Moment = Moment.epoch()) {
+  if @plan_closure(id, now) is some(change) { @apply(change) }
+}
+
+fn Alerts.reopen(edit self, id: AlertId, now: Moment = Moment.epoch()) {
+  if @plan_reopening(id, now) is some(change) { @apply(change) }
 }
 
 fn Alert.position(self) -> Candidate? { @settlement.map(settlement => settlement.position()) }
@@ -64,6 +68,36 @@ test "after a closure, an old pass is still a repeat and a new one starts afresh
     == [(false, true), (true, true)]
 }
 
+test "a reopened alert keeps its closure, and settles against the passes from before it" {
+  (closed_at, reopened_at) = (Moment.epoch() + 1h, Moment.epoch() + 2h)
+  var alerts = Alerts.new()
+  alerts.feed(pass("P1", spot(0), spot(10)))
+  alerts.close(1, closed_at)
+  alerts.reopen(1, reopened_at)
+  expect alerts.plan_reopening(each(1, 2), reopened_at) is none
+
+  alerts.feed(pass("P2", spot(0), spot(20)))
+  expect alerts.all.map(alert => (alert.is_open(), alert.position())) == [(true, spot(0))]
+  expect alerts.all[0].past_closures == [PastClosure { closed_at, reopened_at, pass_count: 1 }]
+}
+
+test "an alert is reopened only while its beacon has no other that's open" {
+  var alerts = Alerts.new()
+  alerts.feed(pass("P1", spot(0), spot(10)))
+  alerts.close(1)
+  alerts.feed(pass("P2", spot(0), spot(20)))
+  expect not alerts.allows(:reopen(1, Moment.epoch())) and alerts.open_alert_of("B1") == 2
+
+  alerts.close(2)
+  expect alerts.open_alert_of("B1") is none
+
+  alerts.reopen(1)
+  expect not alerts.allows(:reopen(2, Moment.epoch())) and alerts.open_alert_of("B1") == 1
+
+  alerts.feed(pass("P3", spot(0), spot(30)))
+  expect alerts.all.map(alert => alert.passes.size) == [2, 1]
+}
+
 test "a change that would break a rule isn't allowed" {
   var alerts = Alerts.new()
   first = pass("P1", spot(0), spot(10))
@@ -80,6 +114,7 @@ test "a change that would break a rule isn't allowed" {
   expect not alerts.allows(:add_pass(first, none))
   expect not alerts.allows(:close(2, Moment.epoch()))
   expect not alerts.allows(:set_speed(2, 20))
+  expect not alerts.allows(:reopen(each(1, 2), Moment.epoch()))
 
   too_far = Settlement { ..fair, later: Fix { pass: "P2", candidate: spot(20) } }
   made_up = Settlement { ..fair, earlier: Fix { pass: "P1", candidate: spot(0.01) } }
@@ -98,9 +133,10 @@ data ModelAlert {
   place: Int? = none,
   is_open: Bool = true,
   top_speed: Int = 10,
+  times: List<Moment> = [],  // of each closure and reopening
 }
 
-type Step = feed(ModelPass) | close(Several) | set_speed(Several, Knots)
+type Step = feed(ModelPass) | close(Several) | set_speed(Several, Knots) | reopen(Several)
 
 fn ModelPass.real(self) -> Pass {
   pass("P{@name}", spot(Degrees(@a)), spot(Degrees(@b)), beacon: "B{@beacon}")
@@ -118,17 +154,40 @@ fn feed_model(edit model: List<ModelAlert>, fed: ModelPass) {
   alert.passes.push(fed)
 }
 
+fn reopen_model(edit model: List<ModelAlert>, id: Several, now: Moment) {
+  if id > model.size { return }
+  beacon = model[id - 1].passes[0].beacon
+  if model.any(alert => alert.is_open and alert.passes[0].beacon == beacon) { return }
+  model[id - 1].is_open = true
+  model[id - 1].times.push(now)
+}
+
+fn Alert.times(self) -> List<Moment> {
+  var times = List<Moment>()
+  for past in @past_closures { times.extend([past.closed_at, past.reopened_at]) }
+  if @closed_at is some(time) { times.push(time) }
+  times
+}
+
 test "the alerts match a simple model" (steps: List<Step>) {
   var alerts = Alerts.new(), model = List<ModelAlert>()
-  for step in steps {
+  for number, step in steps {
+    now = Moment.epoch() + number * 1s
     match step {
       :feed(fed) => {
         alerts.feed(fed.real())
         feed_model(edit model, fed)
       }
       :close(id) => {
-        alerts.close(id)
-        if id <= model.size { model[id - 1].is_open = false }
+        alerts.close(id, now)
+        if id <= model.size and model[id - 1].is_open {
+          model[id - 1].is_open = false
+          model[id - 1].times.push(now)
+        }
+      }
+      :reopen(id) => {
+        alerts.reopen(id, now)
+        reopen_model(edit model, id, now)
       }
       :set_speed(id, knots) => {
         if alerts.plan_speed(id, knots) is some(change) { alerts.apply(change) }
@@ -141,6 +200,7 @@ test "the alerts match a simple model" (steps: List<Step>) {
       alert = alerts.all[index]
       expect alert.id == index + 1 and alert.is_open() == expected.is_open
       expect alert.top_speed == expected.top_speed
+      expect alert.times() == expected.times
       expect alert.passes == expected.passes.map(fed => fed.real())
       expect alert.position() == expected.place.map(place => spot(Degrees(place)))
     }

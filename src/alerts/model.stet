@@ -3,7 +3,7 @@
 pub module
 
 import geometry
-import ./alerts { Change }
+import ./alerts { Change, PastClosure }
 import ./passes { Name, Pass }
 import ./settling { Fix, Settlement }
 import ./tracking { Knots }
@@ -14,6 +14,7 @@ pub spec data PlainAlert {
   passes: List<Pass>,
   settlement: Settlement?,
   closed_at: Moment?,
+  past_closures: List<PastClosure>,
   top_speed: Knots,
 }
 
@@ -33,6 +34,7 @@ pub spec fn changed(all: [PlainAlert], change: Change) -> [PlainAlert] {
             passes: [pass],
             settlement,
             closed_at: none,
+            past_closures: [],
             top_speed: 10,
           },
         ]
@@ -51,6 +53,16 @@ pub spec fn changed(all: [PlainAlert], change: Change) -> [PlainAlert] {
     }
     :set_speed(id, top_speed) => if id <= all.size {
       all.with_item_at(id - 1, PlainAlert { ..all[id - 1], top_speed })
+    } else {
+      all
+    }
+    :reopen(id, at) => if all.get(id - 1) is some(was) and was.closed_at is some(closed_at) {
+      ended = PastClosure { closed_at, reopened_at: at, pass_count: was.passes.size }
+      all.with_item_at(id - 1, PlainAlert {
+        ..was,
+        closed_at: none,
+        past_closures: was.past_closures + [ended],
+      })
     } else {
       all
     }
@@ -73,6 +85,9 @@ pub spec fn is_allowed(all: [PlainAlert], change: Change) -> Bool {
     :add_pass(pass, none) => is_new(all, pass)
     :add_pass(pass, some(settlement)) => is_new(all, pass) and can_settle(all, pass, settlement)
     :close(id, _) | :set_speed(id, _) => id <= all.size and all[id - 1].closed_at is none
+    :reopen(id, _) => id <= all.size
+      and all[id - 1].closed_at is not none
+      and find_open(all, all[id - 1].beacon) is none
   }
 }
 
@@ -122,13 +137,19 @@ pub proof fn stays_refused(changes: [Change], later: [Change]) {
   if not later.is_empty() { stays_refused(changes, later[..later.size - 1]) }
 }
 
-// No pass is lost, a settlement never changes, and nothing about a closed alert does.
+// No pass or closure is lost, and a settlement never changes. Nothing about a closed alert does
+// either, unless its closure is on record as ended by a reopening.
 pub spec fn keeps(before: [PlainAlert], now: [PlainAlert]) -> Bool {
   before.size <= now.size and every index, was in before {
     now[index].beacon == was.beacon
       and was.passes.is_prefix_of(now[index].passes)
       and (was.settlement is none or now[index].settlement == was.settlement)
-      and (was.closed_at is none or now[index] == was)
+      and was.past_closures.is_prefix_of(now[index].past_closures)
+      and (was.closed_at is none
+        or now[index] == was
+        or (now[index].past_closures.get(was.past_closures.size) is some(ended)
+          and ended.closed_at == was.closed_at
+          and ended.pass_count == was.passes.size))
   }
 }
 
