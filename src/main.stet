@@ -25,6 +25,7 @@ type Command =
   | track(alert: AlertId)                // follow a settled alert's beacon from pass to pass
   | speed(alert: AlertId, knots: Knots)  // set the top speed that an alert's track allows
   | close(alert: AlertId)                // close an alert that a rescue team has taken over
+  | reopen(alert: AlertId)               // make a closed alert open again
 
 type Files = List<cli.File> where it.size > 0
 
@@ -99,6 +100,13 @@ fn run(folder: Path, command: Command) -> Answer {
           }
       :close(id) => last store.close(folder, id, _) returned stored
         and result.output == if stored.get(id) is some(alert) { report.summary(alert) } else { "" }
+      :reopen(id) => last store.reopen(folder, id, _) returned stored
+        and result.output
+          == if stored.get(id) is some(alert) and alert.is_open() {
+            report.summary(alert)
+          } else {
+            ""
+          }
     }
   }
 
@@ -110,6 +118,10 @@ fn run(folder: Path, command: Command) -> Answer {
     :track(id) => show_one(store.load(folder), id, show_track)
     :speed(id, knots) => show_one(store.set_speed(folder, id, knots), id, show_if_open)
     :close(id) => show_one(store.close(folder, id, Clock.now()), id, show_summary)
+    :reopen(id) => {
+      stored = store.reopen(folder, id, Clock.now())
+      show_one(stored, id, alert => show_if_reopened(alert, stored))
+    }
   }
 }
 
@@ -126,6 +138,13 @@ fn show_if_open(alert: Alert) -> Answer {
   } else {
     Answer { refusals: ["alert {alert.id} is closed"] }
   }
+}
+
+fn show_if_reopened(alert: Alert, stored: Alerts) -> Answer {
+  if alert.is_open() { return show_summary(alert) }
+  other = stored.open_alert_of(alert.beacon) else panic("only another open alert keeps one closed")
+  reason = "beacon {alert.beacon} already has alert {other} open"
+  Answer { refusals: ["alert {alert.id} can't be reopened, since {reason}"] }
 }
 
 fn show_history(alert: Alert) -> Answer { Answer { output: report.history(alert) } }

@@ -638,16 +638,130 @@ test "a closed alert keeps its speed, and the beacon's next alert starts at 10 k
   })
 }
 
+const watched_1 = """
+  alert 1, beacon A1: open, settled, 3 passes
+    settled at 57.000000, -9.050000 within 4000 m (passes P1 and P2 agree)
+    warning: the beacon seems to have moved
+    last seen at 57.000000, -9.250000 within 4000 m (pass P3 at 2027-01-07T12:00:00.000Z)
+
+  """
+
+const watched_2 = """
+  alert 2, beacon B2: open, ambiguous, 1 pass
+    candidate -33.000000, 151.000000 within 5000 m (pass P1)
+    candidate -35.000000, 160.000000 within 5000 m (pass P1)
+
+  """
+
+test "a reopened alert is as it was, is listed again and takes new passes" with scenarios {
+  with_tool(() => {
+    repeated = line_of("B2", "P1", at(-33, 151), at(-35, 160), "09:05")
+    write_file(
+      "watch",
+      line_of("A1", "P1", at(57, -9), at(58.9, 3.8), "09:00")
+        + line_of("A1", "P2", at(52, -20), at(57, -9.05, 4000), "10:00")
+        + line_of("A1", "P3", at(57, -9.25, 4000), at(55, -2), "12:00")
+        + repeated,
+    )
+    expect output_of("ingest watch")
+      == recorded("A1", ["P1", "P2", "P3"]) + recorded("B2", ["P1"], 2) + watched_1 + watched_2
+    expect output_of("close 1") == watched_1.replace("open", "closed")
+    expect output_of("close 2") == watched_2.replace("open", "closed")
+    expect run_command("reopen 2") == CommandResult { stdout: watched_2 }
+    expect run_command("reopen 1") == CommandResult { stdout: watched_1 }
+    expect output_of("open") == watched_1 + watched_2
+    expect output_of("ambiguous") == watched_2
+
+    write_file(
+      "next",
+      repeated
+        + line_of("B2", "P2", at(-30, 140), at(-33.02, 151, 3000), "10:45")
+        + line_of("A1", "P4", at(57, -9.33, 4000), at(60, -15), "13:00"),
+    )
+    expect output_of("ingest next") == """
+      pass P1 of beacon B2: already in alert 2
+      pass P2 of beacon B2: recorded in alert 2
+      pass P4 of beacon A1: recorded in alert 1
+      alert 2, beacon B2: open, settled, 2 passes
+        settled at -33.020000, 151.000000 within 3000 m (passes P1 and P2 agree)
+      alert 1, beacon A1: open, settled, 4 passes
+        settled at 57.000000, -9.050000 within 4000 m (passes P1 and P2 agree)
+        warning: the beacon seems to have moved
+        last seen at 57.000000, -9.330000 within 4000 m (pass P4 at 2027-01-07T13:00:00.000Z)
+
+      """
+    expect run_command("reopen 3")
+      == CommandResult { exit_code: 1, stderr: "beacons: there's no alert 3\n" }
+  })
+}
+
+test "a reopened alert keeps its speed and track, and can be given another" with scenarios {
+  with_moving_beacons(() => {
+    _ = output_of("speed 2 20")
+    track = output_of("track 2")
+    _ = output_of("close 2")
+    expect output_of("reopen 2") == followed_vessel_summary
+    expect output_of("track 2") == track
+    expect output_of("speed 2 10") == lost_vessel_summary
+  })
+}
+
+// Leaves out the zeros that pad the log, since even a listing may cut those short.
+fn written_log() -> List<u8> {
+  log = read_file_bytes("data/alerts.0") else panic("the log is there")
+  last = log.find_last_where(byte => byte != 0) else panic("the log has a record")
+  copy log[..last + 1]
+}
+
+test "reopening an open alert succeeds, and records nothing" with scenarios {
+  with_two_alerts(() => {
+    if each(true, false) {
+      for command in ["close 1", "reopen 1"] { _ = output_of(command) }
+    }
+
+    log = written_log()
+    expect run_command("reopen 1") == CommandResult { stdout: ambiguous_1 }
+    expect written_log() == log
+  })
+}
+
+test "an alert isn't reopened until its beacon's other alert is closed" with scenarios {
+  with_two_alerts(() => {
+    _ = output_of("close 1")
+    _ = output_of("ingest second")
+    log = written_log()
+    expect run_command("reopen 1") == CommandResult {
+      exit_code: 1,
+      stderr: "beacons: alert 1 can't be reopened, since beacon B1 already has alert 3 open\n",
+    }
+
+    expect written_log() == log
+
+    _ = output_of("close 3")
+    expect output_of("reopen 1") == ambiguous_1
+    expect run_command("reopen 3") == CommandResult {
+      exit_code: 1,
+      stderr: "beacons: alert 3 can't be reopened, since beacon B1 already has alert 1 open\n",
+    }
+
+    write_file("third", line("B1", "P2", 20, 1) + line("B1", "P3", 10, 30))
+    expect output_of("ingest third")
+      .starts_with("pass P2 of beacon B1: already in alert 3\n" + recorded("B1", ["P3"]))
+  })
+}
+
 test "an alert that doesn't exist is refused" with scenarios {
   with_two_alerts(() => {
-    expect run_command(each("history 3", "track 3", "speed 3 20", "close 3"))
+    expect run_command(each("history 3", "track 3", "speed 3 20", "close 3", "reopen 3"))
       == CommandResult { exit_code: 1, stderr: "beacons: there's no alert 3\n" }
   })
 }
 
 test "a folder with no store isn't taken for one with no alerts" with scenarios {
   with_tool(() => {
-    expect run_command(each("open", "ambiguous", "history 1", "track 1", "speed 1 20", "close 1"))
+    expect run_command(
+      each("open", "ambiguous", "history 1", "track 1", "speed 1 20", "close 1", "reopen 1")
+    )
       == CommandResult {
         exit_code: 3,
         stderr: "beacons: data: no passes have been ingested into this folder\n",
@@ -658,7 +772,9 @@ test "a folder with no store isn't taken for one with no alerts" with scenarios 
 test "an ingest in the wrong folder doesn't leave what looks like a quiet day" with scenarios {
   with_tool(() => {
     expect run_command("ingest missing").exit_code == 1
-    expect run_command(each("open", "ambiguous", "history 1", "track 1", "speed 1 20", "close 1"))
+    expect run_command(
+      each("open", "ambiguous", "history 1", "track 1", "speed 1 20", "close 1", "reopen 1")
+    )
       == CommandResult {
         exit_code: 3,
         stderr: "beacons: data: no passes have been ingested into this folder\n",
@@ -676,6 +792,7 @@ test "--data chooses the folder" with scenarios {
 test "a wrong command line exits with 2" with scenarios {
   with_tool(() => {
     expect run_command(each("", "ingest", "settle 1", "close 0", "history B1")).exit_code == 2
+    expect run_command(each("reopen", "reopen 0", "reopen B1", "reopen 1 2")).exit_code == 2
     expect run_command("--help").stdout.contains("usage")
   })
 }
@@ -705,6 +822,13 @@ test "whatever fails, an ingest records all of its passes once, or none" with sc
 
 test "whatever fails, an alert is closed or left as it was" with scenarios {
   with_two_alerts(() => check_all_or_nothing("close 1", reads: ["open"]))
+}
+
+test "whatever fails, an alert is reopened or left as it was" with scenarios {
+  with_two_alerts(() => {
+    _ = output_of("close 1")
+    check_all_or_nothing("reopen 1", reads: ["open"])
+  })
 }
 
 test "whatever fails, a speed is set or left as it was" with scenarios {
@@ -856,6 +980,16 @@ test "a speed and another command at once act as if one ran after the other" wit
     write_file("next", line_of("V2", "P5", at(1.04, 0), at(9, 9), "13:10"))
     other = each("speed 2 30", "close 2", "ingest next", "track 2")
     check_concurrent("speed 2 20", other, reads: ["track 2"])
+  })
+}
+
+// Alerts 1 and 3 are both B1's, and the pass in `third` would open another.
+test "a reopening and another command at once act as if one ran after the other" with scenarios {
+  with_two_alerts(() => {
+    for command in ["close 1", "ingest second", "close 3"] { _ = output_of(command) }
+    write_file("third", line("B1", "P3", 1, 30))
+    other = each("reopen 1", "reopen 3", "close 1", "ingest third")
+    check_concurrent("reopen 1", other, reads: ["open"])
   })
 }
 

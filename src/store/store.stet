@@ -83,6 +83,14 @@ pub fn close(folder: Path, id: AlertId, now: Moment) -> Alerts {
   update_existing(folder, (edit draft) => _ = draft.make(draft.alerts.plan_closure(id, now)))
 }
 
+// Reopens the alert, if there's such a one and its beacon has none open, and returns the alerts.
+pub fn reopen(folder: Path, id: AlertId, now: Moment) -> Alerts {
+  claim if succeeds { is_logged(result, folder) }
+  claim if succeeds { not result.all.is_empty() }
+
+  update_existing(folder, (edit draft) => _ = draft.make(draft.alerts.plan_reopening(id, now)))
+}
+
 // Sets the alert's top speed, if there's such an open one, and returns the alerts.
 pub fn set_speed(folder: Path, id: AlertId, top_speed: Knots) -> Alerts {
   claim if succeeds { is_logged(result, folder) }
@@ -269,7 +277,8 @@ pub proof fn alerts_come_back(stored: Alerts, restarted: Replay) {
   alerts.same_changes_give_the_same_alerts(stored, restarted.alerts)
 }
 
-// Whatever has been logged since, no alert has lost a pass, a settlement or a closure.
+// Whatever has been logged since, no alert has lost a pass, a settlement or the record of a
+// closure.
 pub proof fn alerts_last(stored: Alerts, records: [[u8]], since: [[u8]], restarted: Replay) {
   require is_replay_of(stored, records)
   require restarted.records == records + since and restarted.is_intact

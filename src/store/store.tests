@@ -21,7 +21,7 @@ fn Sample.pass(self) -> Pass {
 
 fn sample(name: Several) -> Pass { Sample { beacon: true, name, place: true }.pass() }
 
-type Step = ingest(List<Sample>) | close(Several) | set_speed(Several, Knots)
+type Step = ingest(List<Sample>) | close(Several) | set_speed(Several, Knots) | reopen(Several)
 type Steps = List<Step> where it.size <= 12
 
 test "after a power cut, the alerts are as they were last returned" (steps: Steps, loss: u8) {
@@ -33,6 +33,11 @@ test "after a power cut, the alerts are as they were last returned" (steps: Step
         expect close("data", id, Clock.now()) fails Problem.no_store
       } else {
         expected = close("data", id, Clock.now())
+      }
+      :reopen(id) => if expected.all.is_empty() {
+        expect reopen("data", id, Clock.now()) fails Problem.no_store
+      } else {
+        expected = reopen("data", id, Clock.now())
       }
       :set_speed(id, knots) => if expected.all.is_empty() {
         expect set_speed("data", id, knots) fails Problem.no_store
@@ -80,6 +85,7 @@ test "only an ingest creates a store" {
   folder: Path = if each(true, false) { "empty" } else { "missing" }
   expect load(folder) fails Problem.no_store
   expect close(folder, 1, Clock.now()) fails Problem.no_store
+  expect reopen(folder, 1, Clock.now()) fails Problem.no_store
   expect set_speed(folder, 1, 20) fails Problem.no_store
 }
 
