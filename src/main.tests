@@ -2,8 +2,8 @@
 import geometry { Degrees }
 import system { FakeDisk, FakeEnv, FakeStdout }
 import server/scenarios {
-  CommandResult, check_all_or_nothing, check_concurrent, main_host, power_loss, read_file_bytes,
-  run_command, set_disk_fault, start_command, wait, write_file,
+  CommandResult, check_all_or_nothing, check_concurrent, main_host, move_clock, power_loss,
+  read_file_bytes, run_command, set_disk_fault, start_command, wait, write_file,
 }
 
 const first_example: [u8] = embed "../examples/first.jsonl"
@@ -750,6 +750,58 @@ test "an alert isn't reopened until its beacon's other alert is closed" with sce
   })
 }
 
+// The history of an alert, with the clock's times cut off after the hour.
+fn history_by_hour(id: Int) -> Text {
+  var text = ""
+  for shown in output_of("history {id}").lines() {
+    is_clocked = shown.starts_with("  closed at ") or shown.starts_with("  reopened at ")
+    text.add("{if is_clocked { shown.cut(':').0 } else { shown }}\n")
+  }
+
+  text
+}
+
+test "a history has every closure and reopening among the passes, as recorded" with scenarios {
+  with_two_alerts(() => {
+    write_file("third", line("B1", "P3", 5, -30))
+    for command in ["close 1", "close 1", "reopen 1", "reopen 1", "ingest second", "close 1"] {
+      _ = output_of(command)
+      wait(1h)
+    }
+
+    move_clock(-10h)
+    for command in ["reopen 1", "close 1", "reopen 1", "ingest third", "close 1"] {
+      _ = output_of(command)
+      wait(1h)
+    }
+
+    power_loss()
+    expect history_by_hour(1) == """
+      alert 1, beacon B1: closed, settled, 3 passes
+        pass P1 at 2027-01-07T09:15:00.000Z
+          candidate 0.000000, 1.000000 within 5000 m
+          candidate 0.000000, 10.000000 within 5000 m
+        closed at 2027-03-01T09
+        reopened at 2027-03-01T11
+        pass P2 at 2027-01-07T09:15:00.000Z
+          candidate 0.000000, 20.000000 within 5000 m
+          candidate 0.000000, 1.000000 within 5000 m
+        settled at 0.000000, 1.000000 within 5000 m (passes P1 and P2 agree)
+        closed at 2027-03-01T14
+        reopened at 2027-03-01T05
+        closed at 2027-03-01T06
+        reopened at 2027-03-01T07
+        pass P3 at 2027-01-07T09:15:00.000Z
+          candidate 0.000000, 5.000000 within 5000 m
+          candidate 0.000000, -30.000000 within 5000 m
+          conflicts with the settled position
+        closed at 2027-03-01T09
+
+      """
+    expect not output_of("history 2").contains("closed")
+  })
+}
+
 test "an alert that doesn't exist is refused" with scenarios {
   with_two_alerts(() => {
     expect run_command(each("history 3", "track 3", "speed 3 20", "close 3", "reopen 3"))
@@ -846,6 +898,22 @@ test "a speed that any command has shown survives a power cut" with scenarios {
   })
 }
 
+test "an acknowledged reopening survives a power cut, and is recorded once" with scenarios {
+  with_two_alerts(() => {
+    _ = output_of("close 1")
+    first_answer = simulate(() => run_command("reopen 1"))
+    next_answer = if each(true, false) { run_command("reopen 1").stdout } else { "" }
+    power_loss()
+    if (first_answer.stdout + next_answer).contains("alert 1") {
+      expect output_of("open") == ambiguous_1 + ambiguous_2
+    }
+
+    expect output_of("reopen 1") == ambiguous_1
+    history = output_of("history 1")
+    expect history.count("  closed at ") == 1 and history.count("  reopened at ") == 1
+  })
+}
+
 test "whatever fails in the very first ingest, running it again finishes it" with scenarios {
   with_tool(() => {
     printed = simulate(() => run_command("ingest first")).stdout
@@ -935,6 +1003,16 @@ test "a store that an earlier version wrote comes back as it was" with scenarios
         closed at 2027-01-07T11:37:06.461246Z
 
       """
+  })
+}
+
+test "an alert that an earlier version closed can be reopened" with scenarios {
+  with_tool(() => {
+    for (name, contents) in old_store { write_file("data/{name}", contents) }
+    closed = output_of("history 3")
+    expect output_of("reopen 3") == output_of("ambiguous")
+    expect output_of("history 3")
+      .starts_with(closed.replace(": closed", ": open") + "  reopened at 2027-03-01T09:00:")
   })
 }
 

@@ -111,7 +111,7 @@ pub fn history(alert: Alert) -> Text {
   claim if alerts.has_conflict(alert) { result.contains("conflicts with the settled position") }
 
   first_later = alert.passes.size - alert.later_passes().size
-  var text = heading(alert)
+  var text = heading(alert), closures_shown = 0
   for index, pass in alert.passes {
     invariant every at in first_later..index {
       if alert.settlement is some(settlement) and settlement.conflicts_with(alert.passes[at]) {
@@ -126,6 +126,11 @@ pub fn history(alert: Alert) -> Text {
       if index >= first_later and settlement.conflicts_with(pass) {
         text.add("    conflicts with the settled position\n")
       }
+    }
+
+    while alert.past_closures.get(closures_shown) is some(past) and past.pass_count <= index + 1 {
+      text.add("  closed at {past.closed_at}\n  reopened at {past.reopened_at}\n")
+      closures_shown += 1
     }
   }
 

@@ -111,6 +111,29 @@ fn Drawn.pass(self) -> PlainPass {
   PlainPass { name: "P{@number}", hour: @hour, a, b }
 }
 
+type Event = pass | close | reopen
+
+test "a history has just what was recorded, in order" (events: List<(Event, Hour)>) {
+  var stored = Alerts.new(), expected = List<Text>(), is_open = true
+  for number, (event, hour) in [(Event.pass, Hour(0))] + events {
+    spot = Spot { place: 0, radius: 5000 }
+    pass = PlainPass { name: "P{number}", hour, a: spot, b: spot }
+    (planned, entry) = match event {
+      :pass if is_open => (stored.plan_pass(pass.real()), "pass {pass.name}")
+      :pass => continue  // It would open another alert.
+      :close => (stored.plan_closure(1, pass.time()), "closed")
+      :reopen => (stored.plan_reopening(1, pass.time()), "reopened")
+    }
+
+    if planned is some(change) { stored.apply(change) }
+    if is_open != (event is :reopen) { expected.push("  {entry} at {pass.time()}") }
+    is_open = event is not :close
+  }
+
+  shown = history(stored.all[0])
+  expect shown.lines().filter(line => line.ends_with("Z")).join("\n") == expected.join("\n")
+}
+
 test "a summary and a track match a plain model" (
   hours: [Hour; 3],
   is_earlier_finer: Bool,
