@@ -72,7 +72,8 @@
 - An ambiguous alert can be closed. Closing a closed alert or reopening an open one succeeds, and
   records nothing.
 - `history` has every closure and reopening among the passes, in the order that they were recorded,
-  even if the clock was set back in between.
+  even if the clock was set back in between. Each has the time when its command got its turn at the
+  folder.
 - Every command but `ingest` fails until a pass has been recorded in the folder, so that a mistyped
   folder doesn't look like a quiet day. Every command needs to be able to write to the folder.
 - A listing fails when the log can't be made safe, as on a disk that refuses every write or is full

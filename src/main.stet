@@ -98,9 +98,9 @@ fn run(folder: Path, command: Command) -> Answer {
           } else {
             ""
           }
-      :close(id) => last store.close(folder, id, _) returned stored
+      :close(id) => last store.close(folder, id) returned stored
         and result.output == if stored.get(id) is some(alert) { report.summary(alert) } else { "" }
-      :reopen(id) => last store.reopen(folder, id, _) returned stored
+      :reopen(id) => last store.reopen(folder, id) returned stored
         and result.output
           == if stored.get(id) is some(alert) and alert.is_open() {
             report.summary(alert)
@@ -117,9 +117,9 @@ fn run(folder: Path, command: Command) -> Answer {
     :history(id) => show_one(store.load(folder), id, show_history)
     :track(id) => show_one(store.load(folder), id, show_track)
     :speed(id, knots) => show_one(store.set_speed(folder, id, knots), id, show_if_open)
-    :close(id) => show_one(store.close(folder, id, Clock.now()), id, show_summary)
+    :close(id) => show_one(store.close(folder, id), id, show_summary)
     :reopen(id) => {
-      stored = store.reopen(folder, id, Clock.now())
+      stored = store.reopen(folder, id)
       show_one(stored, id, alert => show_if_reopened(alert, stored))
     }
   }

@@ -1071,6 +1071,25 @@ test "a reopening and another command at once act as if one ran after the other"
   })
 }
 
+// Otherwise an alert could seem to have been reopened before it was closed, or watched while it
+// wasn't.
+test "a command that waits for its turn records the time when it gets it" with scenarios {
+  with_two_alerts(() => {
+    for command in ["close 1", "reopen 1"] {
+      process = main_host().run_function(() => {
+        _turn = io.lock("data/")
+        waiting = start_command(command)
+        wait(1h)
+        waiting
+      })
+
+      expect process.wait_for_exit(1m) == 0
+    }
+
+    expect history_by_hour(1).ends_with("  closed at 2027-03-01T10\n  reopened at 2027-03-01T11\n")
+  })
+}
+
 test "two ingests at once create one store" with scenarios {
   with_tool(() => check_concurrent("ingest first", "ingest second", reads: ["open"]))
 }

@@ -67,28 +67,36 @@ spec fn is_fed(before: [Change], passes: [Pass], stored: Alerts, are_new: [Bool]
     }
 }
 
-// Closes the alert, if there's such an open one, and returns the alerts.
-pub fn close(folder: Path, id: AlertId, now: Moment) -> Alerts {
+// Closes the alert, if there's such an open one, and returns the alerts. Here and in `reopen`, the
+// clock is read during the turn, so that a command that had to wait can't record too early a time.
+pub fn close(folder: Path, id: AlertId) -> Alerts {
   claim if succeeds { is_logged(result, folder) }
   claim if succeeds { not result.all.is_empty() }
   claim if succeeds {
     last open(_, replayed) returned _
       and if replayed.alerts.get(id) is some(alert) and alert.is_open() {
-        result.changes == replayed.alerts.changes + [:close(id, now)]
+        last Clock.now returned now
+          and result.changes == replayed.alerts.changes + [:close(id, now)]
       } else {
         result.changes == replayed.alerts.changes
       }
   }
 
-  update_existing(folder, (edit draft) => _ = draft.make(draft.alerts.plan_closure(id, now)))
+  update_existing(
+    folder,
+    (edit draft) => _ = draft.make(draft.alerts.plan_closure(id, Clock.now())),
+  )
 }
 
 // Reopens the alert, if there's such a one and its beacon has none open, and returns the alerts.
-pub fn reopen(folder: Path, id: AlertId, now: Moment) -> Alerts {
+pub fn reopen(folder: Path, id: AlertId) -> Alerts {
   claim if succeeds { is_logged(result, folder) }
   claim if succeeds { not result.all.is_empty() }
 
-  update_existing(folder, (edit draft) => _ = draft.make(draft.alerts.plan_reopening(id, now)))
+  update_existing(
+    folder,
+    (edit draft) => _ = draft.make(draft.alerts.plan_reopening(id, Clock.now())),
+  )
 }
 
 // Sets the alert's top speed, if there's such an open one, and returns the alerts.

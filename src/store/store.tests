@@ -30,14 +30,14 @@ test "after a power cut, the alerts are as they were last returned" (steps: Step
     match step {
       :ingest(samples) => expected = ingest("data", samples.map(sample => sample.pass())).0
       :close(id) => if expected.all.is_empty() {
-        expect close("data", id, Clock.now()) fails Problem.no_store
+        expect close("data", id) fails Problem.no_store
       } else {
-        expected = close("data", id, Clock.now())
+        expected = close("data", id)
       }
       :reopen(id) => if expected.all.is_empty() {
-        expect reopen("data", id, Clock.now()) fails Problem.no_store
+        expect reopen("data", id) fails Problem.no_store
       } else {
-        expected = reopen("data", id, Clock.now())
+        expected = reopen("data", id)
       }
       :set_speed(id, knots) => if expected.all.is_empty() {
         expect set_speed("data", id, knots) fails Problem.no_store
@@ -84,8 +84,8 @@ test "only an ingest creates a store" {
   io.make_folders("empty")
   folder: Path = if each(true, false) { "empty" } else { "missing" }
   expect load(folder) fails Problem.no_store
-  expect close(folder, 1, Clock.now()) fails Problem.no_store
-  expect reopen(folder, 1, Clock.now()) fails Problem.no_store
+  expect close(folder, 1) fails Problem.no_store
+  expect reopen(folder, 1) fails Problem.no_store
   expect set_speed(folder, 1, 20) fails Problem.no_store
 }
 
