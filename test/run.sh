@@ -38,6 +38,12 @@ passes 3 50001 100000 >> third
 expect_open 100000 large "settled, 3 passes"
 expect_open 50000 large "warning: this position conflicts with 1 of 1 later pass"
 
+# One of them is closed and reopened, and then the list is as it was.
+cp listing before
+"$PROGRAM" --data large close 50000 > out
+"$PROGRAM" --data large reopen 50000 > out
+"$PROGRAM" --data large open | cmp - before
+
 # One alert gets 100,000 passes after it has settled, and every one of them conflicts.
 { passes 1 1 1; passes 2 1 1; } > long
 passes 3 1 100000 -30 | sed 's/"B\([0-9]*\)","pass":"P3"/"B1","pass":"Q\1"/' >> long
@@ -81,6 +87,21 @@ for pass in 1 2 3 4 5 6 7 8; do
   writers="$writers $!"
 done
 for writer in $writers; do wait "$writer"; done
+expect_open 100 shared "settled, 8 passes"
+
+# Eight officers at once each close and reopen one alert ten times. Its history has a closure and a
+# reopening in turn, and ends with a reopening.
+writers=
+for officer in 1 2 3 4 5 6 7 8; do
+  for _ in 1 2 3 4 5 6 7 8 9 10; do
+    "$PROGRAM" --data shared close 1
+    "$PROGRAM" --data shared reopen 1
+  done > "out$officer" &
+  writers="$writers $!"
+done
+for writer in $writers; do wait "$writer"; done
+"$PROGRAM" --data shared history 1 > out
+awk '/^  (closed|reopened) at / { printf "%s", substr($1, 1, 1) }' out | grep -Eqx '(cr){10,80}'
 expect_open 100 shared "settled, 8 passes"
 
 # An ingest that's killed again and again, and then finishes, records each pass once.
