@@ -110,6 +110,8 @@ fn run(folder: Path, command: Command) -> Answer {
     }
   }
 
+  claim if command is not :reopen(_) { store.reopen never called }
+
   match command {
     :ingest(files) => ingest(folder, files)
     :open => Answer { output: report.open_alerts(store.load(folder).all) }

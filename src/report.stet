@@ -1,5 +1,5 @@
 // The text that the officer reads.
-import alerts { Alert }
+import alerts { Alert, PastClosure }
 import geometry { Candidate }
 import alerts/passes { Pass }
 import alerts/settling { Settlement }
@@ -110,6 +110,12 @@ fn candidate_lines(pass: Pass) -> Text {
 pub fn history(alert: Alert) -> Text {
   claim if alerts.has_conflict(alert) { result.contains("conflicts with the settled position") }
 
+  // No time when nobody was watching is left out.
+  claim if alert.closed_at is some(time) { result.ends_with("  closed at {time}\n") }
+  claim if alerts.is_sound(alert) {
+    every past in alert.past_closures { result.contains(past_closure_lines(past)) }
+  }
+
   first_later = alert.passes.size - alert.later_passes().size
   var text = heading(alert), closures_shown = 0
   for index, pass in alert.passes {
@@ -117,6 +123,15 @@ pub fn history(alert: Alert) -> Text {
       if alert.settlement is some(settlement) and settlement.conflicts_with(alert.passes[at]) {
         text.contains("conflicts with the settled position")
       }
+    }
+
+    invariant closures_shown <= alert.past_closures.size
+    invariant every at in 0..closures_shown {
+      text.contains(past_closure_lines(alert.past_closures[at]))
+    }
+
+    invariant if index > 0 and alert.past_closures.get(closures_shown) is some(past) {
+      past.pass_count > index
     }
 
     text.add("  pass {pass.id.name} at {pass.time}\n")
@@ -129,13 +144,17 @@ pub fn history(alert: Alert) -> Text {
     }
 
     while alert.past_closures.get(closures_shown) is some(past) and past.pass_count <= index + 1 {
-      text.add("  closed at {past.closed_at}\n  reopened at {past.reopened_at}\n")
+      text.add(past_closure_lines(past))
       closures_shown += 1
     }
   }
 
   if alert.closed_at is some(time) { text.add("  closed at {time}\n") }
   text
+}
+
+fn past_closure_lines(past: PastClosure) -> Text {
+  "  closed at {past.closed_at}\n  reopened at {past.reopened_at}\n"
 }
 
 // Shows the summary, and then what each pass is to the track.

@@ -2,7 +2,7 @@
 pub module
 
 import geometry
-import ./model { PlainAlert }
+import ./model { PlainAlert, PlainClosure }
 import ./passes { Name, Pass, PassId }
 import ./settling { Settlement }
 import ./tracking { Knots, Sighting, Track }
@@ -106,14 +106,25 @@ pub spec fn are_modeled_by(all: [Alert], plain: [PlainAlert]) -> Bool {
       and alert.passes == plain[index].passes
       and alert.settlement == plain[index].settlement
       and alert.closed_at == plain[index].closed_at
-      and alert.past_closures == plain[index].past_closures
+      and are_closures_modeled_by(alert.past_closures, plain[index].past_closures)
       and alert.top_speed == plain[index].top_speed
   }
 }
 
-// An alert has only its own beacon's passes. If it's settled, two different ones of them agree.
+spec fn are_closures_modeled_by(all: [PastClosure], plain: [PlainClosure]) -> Bool {
+  all.size == plain.size and every index, past in all {
+    past.closed_at == plain[index].closed_at
+      and past.reopened_at == plain[index].reopened_at
+      and past.pass_count == plain[index].pass_count
+  }
+}
+
+// An alert has only its own beacon's passes, and each past closure has a place among them. If it's
+// settled, two different ones of them agree.
 pub spec fn is_sound(alert: Alert) -> Bool {
   (every pass in alert.passes { pass.id.beacon == alert.beacon })
+    and not alert.passes.is_empty()
+    and (every past in alert.past_closures { 1 <= past.pass_count <= alert.passes.size })
     and if alert.settlement is some(settlement) {
       settlement.earlier.pass != settlement.later.pass
         and geometry.agree(settlement.earlier.candidate, settlement.later.candidate)
@@ -174,6 +185,10 @@ pub spec fn Alerts.has_pass(self, id: PassId) -> Bool {
   }
 }
 
+pub spec fn Alerts.has_open_alert(self, beacon: Name) -> Bool {
+  any alert in @all { alert.beacon == beacon and alert.closed_at is none }
+}
+
 pub fn Alerts.new() -> Alerts {
   claim result.changes.is_empty() and result.all.is_empty()
 
@@ -191,6 +206,11 @@ pub fn Alerts.get(self, id: AlertId) -> read Alert? {
 }
 
 pub fn Alerts.open_alert_of(self, beacon: Name) -> AlertId? {
+  claim (result is not none) == @has_open_alert(beacon)
+  claim if result is some(id) {
+    id <= @all.size and @all[id - 1].beacon == beacon and @all[id - 1].is_open()
+  }
+
   index = try @open_by_beacon.get(beacon)
   index + 1
 }
@@ -259,6 +279,7 @@ pub fn Alerts.plan_speed(self, id: AlertId, top_speed: Knots) -> Change? {
 // Returns the change that reopens this alert, or none if there's no such alert or its beacon
 // already has an open one, which may be this one.
 pub fn Alerts.plan_reopening(self, id: AlertId, now: Moment) -> Change? {
+  claim (result is none) == (id > @all.size or @has_open_alert(@all[id - 1].beacon))
   claim if result is some(change) { @allows(change) and change == :reopen(id, now) }
 
   if @may_reopen(id) { :reopen(id, now) } else { none }
@@ -304,6 +325,18 @@ pub fn Alerts.apply(edit self, change: Change) {
   // A speed changes nothing else, so it can't settle an alert or take away a conflict.
   claim if change is :set_speed(id, top_speed) {
     @all == (old @all).with_item_at(id - 1, Alert { ..(old @all)[id - 1], top_speed })
+  }
+
+  // A reopening changes nothing else either, and leaves its time and the closure's on record.
+  claim if change is :reopen(id, at) {
+    (old @all)[id - 1].closed_at is some(closed_at)
+      and @all == (old @all).with_item_at(id - 1, Alert {
+        ..(old @all)[id - 1],
+        closed_at: none,
+        past_closures: (old @all)[id - 1].past_closures + [
+          PastClosure { closed_at, reopened_at: at, pass_count: (old @all)[id - 1].passes.size },
+        ],
+      })
   }
 
   // No other alert changes.
@@ -370,6 +403,20 @@ pub proof fn later_changes_keep_the_alerts(before: Alerts, later: [Change], now:
   claim are_kept(before.all, now.all)
 
   model.later_changes_keep(before.changes, later)
+}
+
+pub proof fn only_reopening_alters_a_closed_alert(
+  before: Alerts,
+  later: [Change],
+  now: Alerts,
+  index: Size,
+) {
+  require now.changes == before.changes + later
+  require index < before.all.size and not before.all[index].is_open()
+  require not model.reopens(later, index + 1)
+  claim index < now.all.size and now.all[index] == before.all[index]
+
+  model.stays_closed(before.changes, later, index)
 }
 
 // A track depends on nothing else, so it comes back too.

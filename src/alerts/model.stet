@@ -3,10 +3,12 @@
 pub module
 
 import geometry
-import ./alerts { Change, PastClosure }
+import ./alerts { Change }
 import ./passes { Name, Pass }
 import ./settling { Fix, Settlement }
 import ./tracking { Knots }
+
+pub spec data PlainClosure { closed_at: Moment, reopened_at: Moment, pass_count: Int }
 
 // An alert's number is its place in the list, counting from 1.
 pub spec data PlainAlert {
@@ -14,7 +16,7 @@ pub spec data PlainAlert {
   passes: List<Pass>,
   settlement: Settlement?,
   closed_at: Moment?,
-  past_closures: List<PastClosure>,
+  past_closures: List<PlainClosure>,
   top_speed: Knots,
 }
 
@@ -57,7 +59,7 @@ pub spec fn changed(all: [PlainAlert], change: Change) -> [PlainAlert] {
       all
     }
     :reopen(id, at) => if all.get(id - 1) is some(was) and was.closed_at is some(closed_at) {
-      ended = PastClosure { closed_at, reopened_at: at, pass_count: was.passes.size }
+      ended = PlainClosure { closed_at, reopened_at: at, pass_count: was.passes.size }
       all.with_item_at(id - 1, PlainAlert {
         ..was,
         closed_at: none,
@@ -162,6 +164,21 @@ pub proof fn later_changes_keep(changes: [Change], later: [Change]) {
   prove (changes + later)[..changes.size + rest.size] == changes + rest
   later_changes_keep(changes, rest)
   prove keeps(outcome(changes + rest), changed(outcome(changes + rest), last))
+}
+
+pub spec fn reopens(changes: [Change], id: Int) -> Bool {
+  any change in changes { change is :reopen(reopened, _) and reopened == id }
+}
+
+pub proof fn stays_closed(changes: [Change], later: [Change], index: Size) {
+  require are_allowed(changes + later) and not reopens(later, index + 1)
+  require index < outcome(changes).size and outcome(changes)[index].closed_at is not none
+  claim outcome(changes + later).get(index) == outcome(changes)[index]
+
+  if later.is_empty() { return }
+  rest = later[..later.size - 1]
+  prove (changes + later)[..changes.size + rest.size] == changes + rest
+  stays_closed(changes, rest, index)
 }
 
 pub proof fn feeding_records_every_pass(changes: [Change], passes: [Pass]) {

@@ -93,6 +93,18 @@ pub fn reopen(folder: Path, id: AlertId) -> Alerts {
   claim if succeeds { is_logged(result, folder) }
   claim if succeeds { not result.all.is_empty() }
 
+  // So a reopening is never recorded twice, and one that's refused leaves the log alone.
+  claim if succeeds {
+    last open(_, replayed) returned _
+      and if replayed.alerts.get(id) is some(alert)
+          and not replayed.alerts.has_open_alert(alert.beacon) {
+            last Clock.now returned now
+              and result.changes == replayed.alerts.changes + [:reopen(id, now)]
+          } else {
+            result.changes == replayed.alerts.changes and wal.BlockingLog.append never called
+          }
+  }
+
   update_existing(
     folder,
     (edit draft) => _ = draft.make(draft.alerts.plan_reopening(id, Clock.now())),
