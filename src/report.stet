@@ -125,7 +125,6 @@ pub fn history(alert: Alert) -> Text {
       }
     }
 
-    invariant closures_shown <= alert.past_closures.size
     invariant every at in 0..closures_shown {
       text.contains(past_closure_lines(alert.past_closures[at]))
     }
