@@ -16,6 +16,7 @@ shows which is real. The alerts are kept in a folder, and survive a power cut.
     tmp/beacons track 1                        # follows its beacon from the settled position
     tmp/beacons speed 1 20                     # lets that track move at up to 20 knots
     tmp/beacons close 1                        # once a rescue team has it
+    tmp/beacons reopen 1                       # if that was a mistake, or they hand it back
 
 There, `open` prints:
 
@@ -106,6 +107,22 @@ An alert's top speed starts at 10 knots. `speed` sets another, a whole number fr
 whole track follows it. It's acknowledged once the summary is printed. An ambiguous alert can be given
 one, but a closed alert can't.
 
+## Reopening an alert
+
+`reopen` makes a closed alert open again, with its number, passes, settled position, warning, top
+speed and track. It's acknowledged once the summary is printed. From then on the alert is like any
+other open one, and its beacon's new passes can settle it against those from before the closure.
+Reopening an open alert prints its summary, and records nothing.
+
+A beacon never has two open alerts. So if a new pass has opened another since the closure, `reopen`
+is refused and names that one. To go back to the first, close the other and then reopen it.
+
+`history` shows when nobody was watching. It has every closure and reopening among the passes, in the
+order that they were recorded:
+
+      closed at 2027-01-07T14:22:10.277673Z
+      reopened at 2027-01-07T14:25:41.031552Z
+
 ## Limits
 
 - Each pass of a beacon needs one name, never used again for that beacon. A new pass under an old name
@@ -117,6 +134,8 @@ one, but a closed alert can't.
 - A track trusts the passes' times and the top speed, so after a long gap a wrong position can look
   like a move.
 - A beacon too fast ever to settle has no track.
+- A beacon's alerts are never merged. Passes that went to another while one was closed don't settle
+  the reopened one, warn of its position or join its track.
 
 ## What's proved, and what's tested
 
@@ -133,31 +152,35 @@ Proved, of settling:
 
 Proved, of the alerts:
 - One beacon never has two open alerts, and no pass is recorded twice.
-- No change drops a pass, moves a settled position, alters a closed alert or touches another
-  beacon's alert.
+- No change drops a pass or the record of a closure, moves a settled position or touches another
+  beacon's alert. Nothing but `reopen` alters a closed alert.
 - An ingest that succeeds has recorded each new pass that it read, and settled what the rule says.
   If they were all repeats, it changes no alert and adds no record. A closure closes just the
   alert that was named.
 - `speed` sets the top speed of just the open alert that was named, and changes nothing else. No top
   speed affects whether or where an alert settles.
+- A `reopen` whose beacon has no open alert opens just the one that was named, keeps the times of the
+  closure and the reopening, and changes nothing else. Any other `reopen` adds no record.
 
 Proved, of the log and the output:
 - A command adds at most one record, and never one that a replay would refuse.
 - A command works out its answer from exactly the alerts that the log's records lead to. Apart from
   help, nothing goes to standard output until the log has accepted the command's record.
 - A restart that gets the same records has every alert exactly as it was, with its top speed and its
-  track. If it gets more, no pass, settlement or closure has been lost.
+  track. If it gets more, no pass, settlement or record of a closure or reopening has been lost.
 - `open` and `ambiguous` leave out no alert that belongs on their lists, and a settled alert is listed
   with its position. Neither succeeds in a folder that has never had an alert.
+- `history` leaves out no closure or reopening. Their wording and their places among the passes are
+  only tested.
 
 Proved, of warnings:
-- The summary of a settled alert, which `open`, `track`, `speed` and `close` print, has a warning under
-  its position if a later pass conflicts, whatever the track and the top speed. If none does, nothing
-  follows the position but where the beacon was last seen.
+- The summary of a settled alert, which `open`, `track`, `speed`, `close` and `reopen` print, has a
+  warning under its position if a later pass conflicts, whatever the track and the top speed. If none
+  does, nothing follows the position but where the beacon was last seen.
 - That warning says the beacon seems to have moved just when every conflicting pass is a point of the
   track.
 - `history` has at least one mark if a later pass conflicts.
-- No pass, closure, speed or restart takes a conflict away.
+- No pass, closure, reopening, speed or restart takes a conflict away.
 
 Proved, of tracks:
 - A track starts at the settled position, at its pass's time. It takes just the passes with later
