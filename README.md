@@ -141,17 +141,19 @@ order that they were recorded:
 
 Proved, of settling:
 - A settled alert has two different passes with candidates that agree, and its position is one of
-  those two.
-- A new pass does settle an ambiguous alert if it agrees with an earlier pass in one place and not
-  about either's mirror, unless an earlier candidate agrees with the new pass's mirror alone.
+  those two candidates.
+- A new pass does settle an ambiguous alert if just one of its candidates agrees with just one of an
+  earlier pass's. The exception is when some earlier candidate agrees with the new pass's other
+  candidate alone.
 - If the true candidates of the two passes that settle an alert agree, the position is one of them, or
-  else a mirror that agrees with its own pass's true candidate. **If they don't agree, as when the
-  beacon has moved, an alert can settle at a mirror.** Those two passes can't show that.
+  else a mirror that agrees with its own pass's true candidate. With wide radii, such a mirror can be
+  hundreds of kilometers away. **If the true candidates don't agree, as when the beacon has moved, an
+  alert can settle at any mirror that happens to agree.** Those two passes can't show that.
 - No pair that could settle the alert has a smaller radius, and a tie goes to the pass that was fed
   first. Swapping `a` and `b` in any pass doesn't change the settlement.
 
 Proved, of the alerts:
-- One beacon never has two open alerts, and no pass is recorded twice.
+- One beacon never has two open alerts, and never has two passes of the same name.
 - No change drops a pass or the record of a closure, moves a settled position or touches another
   beacon's alert. Nothing but `reopen` alters a closed alert.
 - An ingest that succeeds has recorded each new pass that it read, and settled what the rule says.
@@ -159,19 +161,21 @@ Proved, of the alerts:
   alert that was named.
 - `speed` sets the top speed of just the open alert that was named, and changes nothing else. No top
   speed affects whether or where an alert settles.
-- A `reopen` whose beacon has no open alert opens just the one that was named, keeps the times of the
-  closure and the reopening, and changes nothing else. Any other `reopen` adds no record.
+- `reopen` opens just the alert that was named, keeps the times of the closure and the reopening, and
+  changes nothing else. It records nothing if the alert is unknown, or its beacon has an open alert.
 
-Proved, of the log and the output:
+The folder holds a *log*, with a *record* of what each command changed. Every command starts by
+*replaying* those records. Proved, of the log and the output:
 - A command adds at most one record, and never one that a replay would refuse.
 - A command works out its answer from exactly the alerts that the log's records lead to. Apart from
   help, nothing goes to standard output until the log has accepted the command's record.
 - A restart that gets the same records has every alert exactly as it was, with its top speed and its
-  track. If it gets more, no pass, settlement or record of a closure or reopening has been lost.
+  track. Records that were added since can't take away a pass, a settlement, or a closure or reopening
+  from an alert's past.
 - `open` and `ambiguous` leave out no alert that belongs on their lists, and a settled alert is listed
   with its position. Neither succeeds in a folder that has never had an alert.
-- `history` leaves out no closure or reopening. Their wording and their places among the passes are
-  only tested.
+- `history` skips none of the times that an alert was closed. That it prints both the closure and the
+  reopening for each, with the right times and in the right place among the passes, is only tested.
 
 Proved, of warnings:
 - The summary of a settled alert, which `open`, `track`, `speed`, `close` and `reopen` print, has a
@@ -201,13 +205,16 @@ The proofs stop at these, which are only tested:
   commands that run at once, and a store that an earlier version wrote.
 - **That a command succeeds** when the disk works, prints its answer and has the right exit code.
 - **Reading** the command line and pass files, and keeping their passes in order.
-- **The rest of the text:** whether an alert is called open or settled, how a position is written, an
-  ambiguous alert's candidates, a warning's numbers and candidates, which passes a history marks and
-  all else in it, the pass and time of a last sighting, all that `track` prints after the summary,
-  refusals, all that `ingest` prints, and that a list has nothing extra.
+- **The rest of the text:**
+  - a summary's first line, with the alert's number, its beacon, and whether it's open or settled
+  - how a position is written, an ambiguous alert's candidates, a warning's numbers and candidates,
+    and the pass and time of a last sighting
+  - which passes `history` marks and all else in it, and all that `track` prints after the summary
+  - refusals, all that `ingest` prints, and that a list has nothing extra
 
-Checked at run time: each start tests every change in the log against the rules, and refuses a damaged
-log. It's proved that this accepts just the records that can be read and keep the rules.
+Checked at run time: each replay refuses the log if a record can't be read or breaks a rule. It's
+proved that it accepts all other records. **A log that has lost its end isn't refused,** so the changes
+that were there are lost, sometimes with no message.
 
 ## Layout
 
