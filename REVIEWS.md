@@ -1,5 +1,67 @@
 # Reviews
 
+## 2027-01-07, at 64649f0 (a second look, at the same code)
+
+I found two bugs that need a failing or full disk, and one small one. Positions are (lat, lon), and radii
+are 5000 m unless given. The bug and the questions in the review below are still open.
+
+### Tried
+- A kill, an I/O error, a full disk or an interruption at each file call of `ingest`, `close`, `reopen`
+  and `speed`, and of a restart after a crash: about 4,500 runs, by `strace`. Each change was kept whole
+  or not at all, and always if it was acknowledged.
+- Power cuts, by rebuilding the folder from traced writes with each subset of those not yet synced, and a
+  second cut during the restart. All 463 folders came back right. No real power was cut.
+- 1,000 ingests in a row, with a damaged byte and a full disk tried after each. That found bugs 1 and 2.
+  Also blanked disk blocks, hard links, and copies with one file stale or empty.
+- 30,000 beacons under four polar orbits for a day, at 0, 2 and 8 knots. Every still one settled within
+  its radius of the truth, with no warning. Of the moving ones, 13 stayed ambiguous, and 22 settled
+  elsewhere, each with a warning.
+- Pipes and FIFOs as pass files, other line ends and encodings, odd paths, leap seconds, time zones, and a
+  closed or full standard error. Five million passes in one ingest take 27 s, and then `open` takes 14 s.
+
+### Bugs
+For 1 and 2, "feed N" means N ingests into a new folder, each of this one line, for B1, B2 and so on to BN.
+Nothing crashes, and every ingest exits with 0.
+
+    {"beacon":"B1","pass":"P1","time":"2027-01-07T09:00:00Z","a":{"lat":57,"lon":-9,"radius_m":5000},"b":{"lat":57,"lon":-1,"radius_m":5000}}
+
+Both happen for 37 values of N up to 1,000, starting with 5, 15, 36, 47 and 68, and for none of the others.
+
+1. **One damaged byte in the newest record can erase an acknowledged alert, with exit code 0.** Feed 5, run
+   `LC_ALL=C sed -i s/B5/C5/ data/alerts.0`, and then `open`.
+   - It should refuse the log with exit code 3, as it does after feeding 4 or 6 and damaging B4 or B6.
+     README.md says that a replay "refuses the log if a record can't be read", and this log has its end.
+   - It lists alerts 1 to 4, exits with 0, and moves B5's record to alerts.torn. One message on standard
+     error says that 97 bytes "weren't complete lines". The next `open` says nothing, and the next beacon
+     gets number 5, though NOTES.md says that a number is never reused. A reopening can be lost in the
+     same way, and then `open` says "no open alerts".
+2. **On a full disk the alerts sometimes can't be read, though nothing has crashed.** Feed 47, let the disk
+   fill, and run `open` or `history 1`. I stood in for a full disk by failing only the writes to the
+   64-byte file: `strace -P "$PWD/data/alerts.0" -e inject=pwrite64:error=ENOSPC tmp/main open`.
+   - It should list the alerts, as it does after feeding 46 or 48. NOTES.md only names a disk that refuses
+     every write or is full just after a crash, and a test says that with no space left "the alerts can be
+     read".
+   - It prints no alerts and exits with 3, each time: "the log can't be made safe from a power cut until
+     the disk has room".
+3. **A folder whose path ends in `/.` is refused.** `--data data/. open` should list the alerts, as `data/./`
+   and `data//` do. It exits with 3 and calls the path invalid, without naming it. So does `ingest`.
+
+### For the owner to decide
+README.md or NOTES.md gives each of these rules, and the program follows it. Each could hurt.
+
+1. **A coarse position can hide a precise one.** P1 is (57, -9) and (57, 10), and P2 is (57, -9) and
+   (45, -9), all within 200 km. P3 is (58, -9) and (58, -7), and P4 is (58, -9) and (58, -11), all within
+   2 km. They're an hour apart. Alone, P3 and P4 settle at (58, -9) within 2 km. After P1 and P2, `open`
+   shows only (57, -9) within 200 km, and `track` calls both `unclear`. Should the summary say that later
+   passes agree on a better position?
+2. **A pass that arrives late raises a second alarm.** P1 at 09:00 and P2 at 10:00 settle alert 1, which is
+   closed. A pass from 08:00 then opens alert 2, whose summary has a mirror, no time and no mention of
+   alert 1. A second team could be sent, and `reopen 1` is refused. Should the summary name alert 1?
+3. **Most drifting beacons get the warning that doubts the position.** After a day at 2 knots in the orbits
+   above, 7,554 of 10,000 said "conflicts with", and 2,446 "seems to have moved", though every `last seen`
+   was right. One conflicting pass that isn't a point of the track is enough. Officers may learn to ignore
+   that warning. Should an `unclear` or `too coarse` pass count against a move?
+
 ## 2027-01-07, at 99259f4 (after `reopen`)
 
 I found no bug that a real pass would cause, and one harmless one. Positions below are (lat, lon), and
