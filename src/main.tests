@@ -977,6 +977,32 @@ test "damage to an acknowledged pass is reported" with scenarios {
   })
 }
 
+// Ingests one pass for each of the beacons B1, B2 and so on, with a command for each.
+fn feed(count: Int) {
+  for number in 1..=count {
+    write_file("next", line_of("B{number}", "P1", at(57, -9), at(57, -1), "09:00"))
+    _ = output_of("ingest next")
+  }
+}
+
+// The fifth record ends just short of a disk sector's end, where the log doesn't mark its own.
+test "damage to the newest record is refused by every command, until it's undone" with scenarios {
+  with_tool(() => {
+    count = each(4, 5, 6)
+    feed(count)
+    sound = read_file_bytes("data/alerts.0") else panic("the log is there")
+    write_file("data/alerts.0", sound.replace("B{count}", "C{count}"))
+    for command in ["open", "ingest first", "history 1", "close 1", "open"] {
+      answer = run_command(command)
+      expect answer.exit_code == 3 and answer.stdout.is_empty()
+      expect answer.stderr.contains("damaged")
+    }
+
+    write_file("data/alerts.0", sound)
+    expect output_of("open").count(": open, ") == count
+  })
+}
+
 // The first version wrote this store, so don't make it again. Today's rule would break alert 1's
 // tie the other way. Alert 2's candidates agree by 3 cm, so a distance that grew would refuse the
 // log.
