@@ -1,5 +1,6 @@
 import error
 import geometry { Candidate, Degrees, Point }
+import sim
 import system { FakeDisk }
 import alerts/passes { PassId }
 
@@ -105,4 +106,66 @@ test "a record that's unreadable or breaks a rule is reported, and not skipped" 
   repeat = bytes.encode(Record { changes: [:add_pass(sample(1), none)] })
   append_to_log(each(repeat, copy "nonsense".bytes))
   expect load("data") fails error.Error { cause: :damaged, .. }
+}
+
+// A name of this many letters moves the log's end to any place in a disk sector.
+type Padding = Int where 1 <= it <= 512
+
+fn padded(padding: Padding) -> Pass {
+  Pass { ..sample(1), id: PassId { beacon: "B0", name: "P".repeat(padding) } }
+}
+
+fn Step.run(self) -> Alerts {
+  match self {
+    :ingest(samples) => ingest("data", samples.map(sample => sample.pass())).0
+    :close(id) => close("data", id)
+    :reopen(id) => reopen("data", id)
+    :set_speed(id, knots) => set_speed("data", id, knots)
+  }
+}
+
+// Returns none if the store is refused as damaged.
+fn unless_damaged(command: fn() -> Alerts fails Problem | error.Error | io.Error) -> Alerts? {
+  command() catch error.Error { cause: :damaged, .. } { none }
+}
+
+// With the byte changed, commands either have every alert or are refused and leave the files alone.
+fn expect_no_loss(expected: Alerts, file: Str, at: Int, byte: u8) {
+  Fs.files[file][at] = byte
+  damaged = copy Fs.files
+  for attempt in 0..3 {
+    found = unless_damaged(() => if attempt == 1 { ingest("data", []).0 } else { load("data") })
+    if found is some(stored) {
+      expect stored.all == expected.all
+    } else {
+      expect Fs.files == damaged
+    }
+  }
+}
+
+test "damage to the newest change never drops it, wherever the log ends" {
+  _ = ingest("data", [padded(each(1..=512))])
+  expected = each(Step.close(1), Step.ingest([Sample { beacon: true, name: 1, place: true }])).run()
+  if each(true, false) { Disk.restart(0) }
+
+  // The log is the longer file, and its last 30 bytes reach back into the newest record.
+  file = ["data/alerts.0", "data/alerts.1"].max_by(name => Fs.files[name].size) else panic("two")
+  end = Fs.files[file].find_last_where(byte => byte != 0) else panic("the log has a record")
+  expect_no_loss(expected, file, end - 30, ~Fs.files[file][end - 30])
+}
+
+test "no damaged byte in any file drops an acknowledged change" (
+  padding: Padding,
+  steps: Steps,
+  loss: u8?,
+  byte: u8,
+) {
+  var expected = ingest("data", [padded(padding)]).0
+  for step in steps { expected = step.run() }
+  if loss is some(seed) { Disk.restart(Int(seed)) }
+
+  files = Fs.files.keys().filter(file => not Fs.files[file].is_empty())
+  file = sim.one_of(files)
+  end = Fs.files[file].find_last_where(old_byte => old_byte != 0) else 0
+  expect_no_loss(expected, file, end - Sim.below(min(end + 1, sim.one_of([100, 10_000]))), byte)
 }
