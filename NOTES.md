@@ -32,6 +32,7 @@
     warning.
 12. Reopening loses no pass and no record of a closure, and never moves a settled position.
 13. Nothing but `reopen` alters a closed alert.
+14. A damaged byte never silently drops an acknowledged change, and a crash never needs repair by hand.
 
 ## Other rules
 - For settling and conflicts, "later" means fed later. Only a track goes by the passes' times, to the
@@ -78,8 +79,7 @@
   folder doesn't look like a quiet day. Every command needs to be able to write to the folder.
 - A listing fails when the log can't be made safe, as on a disk that refuses every write or is full
   just after a crash. It fails until the disk works or the folder is copied to another.
-- A log that was cut short isn't refused, since it looks like one after a power cut. Every record past
-  the cut is lost. There's one message if the cut is inside a record, whose part is kept in
-  alerts.torn, and none if it's between two.
+- A record that a crash tore is dropped with one message, and its part is kept in alerts.torn.
+- A tally that's missing or damaged is made again from the log, with no message.
 - Nothing is ever erased, and each command replays the whole log. For a million passes that takes
   about a second and 700 MB of memory, and a second or two more if they're all on one track.

@@ -123,11 +123,22 @@ order that they were recorded:
       closed at 2027-01-07T14:22:10.277673Z
       reopened at 2027-01-07T14:25:41.031552Z
 
+## When the disk goes wrong
+
+The folder holds a *log*, with a *record* of what each command changed, and a *tally* of those records,
+in alerts.tally. A change is acknowledged once both are on disk. A command that exits with 3 may still
+have recorded its change, and it's safe to run again.
+
+If an acknowledged record is damaged or missing, every command exits with 3 and leaves the folder as it
+is. Restore the whole folder from a backup, since a newer tally refuses an older log.
+
 ## Limits
 
 - Each pass of a beacon needs one name, never used again for that beacon. A new pass under an old name
   is refused and opens no alert, and one pass under two names counts as two.
-- An unfinished copy of the folder can lose alerts with no warning.
+- A folder that an earlier version wrote gets its tally from the next command. Until then, damage to
+  its newest record or a log that was cut short can lose alerts, sometimes with no message. So can an
+  unfinished copy of a folder.
 - Officers who share a folder must share an account, since only the one that created a store may read
   or write its files.
 - A warning can't say for certain whether the position was wrong or the beacon has moved.
@@ -164,8 +175,7 @@ Proved, of the alerts:
 - `reopen` opens just the alert that was named, keeps the times of the closure and the reopening, and
   changes nothing else. It records nothing if the alert is unknown, or its beacon has an open alert.
 
-The folder holds a *log*, with a *record* of what each command changed. Every command starts by
-*replaying* those records. Proved, of the log and the output:
+Every command starts by *replaying* the log's records. Proved, of the log and the output:
 - A command adds at most one record, and never one that a replay would refuse.
 - A command works out its answer from exactly the alerts that the log's records lead to. Apart from
   help, nothing goes to standard output until the log has accepted the command's record.
@@ -212,9 +222,8 @@ The proofs stop at these, which are only tested:
   - which passes `history` marks and all else in it, and all that `track` prints after the summary
   - refusals, all that `ingest` prints, and that a list has nothing extra
 
-Checked at run time: each replay refuses the log if a record can't be read or breaks a rule. It's
-proved that it accepts all other records. **A log that has lost its end isn't refused,** so the changes
-that were there are lost, sometimes with no message.
+Checked at run time: each replay refuses the log if a record can't be read or breaks a rule, or if it
+has fewer records than the tally. It's proved that it accepts all other records.
 
 ## Layout
 

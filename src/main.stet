@@ -8,6 +8,7 @@ import system
 import alerts/passes { Pass }
 import alerts/tracking { Knots }
 import server/wal
+import store/tally
 import ./pass_file
 import ./report
 
@@ -34,7 +35,8 @@ Options is cli.Cli { data as "--data FOLDER", command as "COMMAND" }
 // What a command has to say: `output` for standard output, and a line for each thing it refused.
 type Answer { output: Text = "", refusals: List<Text> = [] }
 
-// A command writes at most one record, which the next won't refuse, and no file in any other way.
+// A command writes at most one record, which the next won't refuse, and no other file but the
+// tally.
 claim before wal.BlockingLog.append(_, record) { store.is_fit_to_append(record) }
 claim before wal.BlockingLog.append(_, _) { wal.BlockingLog.append never called }
 
@@ -44,6 +46,7 @@ claim never uses files except [
   io.lock,
   wal.open_blocking,
   wal.BlockingLog.append,
+  tally.save,
 ]
 
 // Nothing but help is printed until the store has returned, and then just the command's answer.

@@ -986,19 +986,21 @@ fn feed(count: Int) {
 }
 
 // The fifth record ends just short of a disk sector's end, where the log doesn't mark its own.
+// The sixth ingest then copies the log to its other file.
 test "damage to the newest record is refused by every command, until it's undone" with scenarios {
   with_tool(() => {
     count = each(4, 5, 6)
     feed(count)
-    sound = read_file_bytes("data/alerts.0") else panic("the log is there")
-    write_file("data/alerts.0", sound.replace("B{count}", "C{count}"))
+    file = if count == 6 { "data/alerts.1" } else { "data/alerts.0" }
+    sound = read_file_bytes(file) else panic("the log is there")
+    write_file(file, sound.replace("B{count}", "C{count}"))
     for command in ["open", "ingest first", "history 1", "close 1", "open"] {
       answer = run_command(command)
       expect answer.exit_code == 3 and answer.stdout.is_empty()
       expect answer.stderr.contains("damaged")
     }
 
-    write_file("data/alerts.0", sound)
+    write_file(file, sound)
     expect output_of("open").count(": open, ") == count
   })
 }

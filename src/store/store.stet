@@ -7,11 +7,13 @@ pub module
 
 import alerts { AlertId, Alerts, Change }
 import bytes { Bytes }
+import error
 import io
 import alerts/model
 import alerts/passes { Pass }
 import alerts/tracking { Knots }
 import server/wal
+import ./tally
 
 const log_name = "alerts"
 
@@ -27,6 +29,7 @@ claim every record: Record { bytes.try_decode<Record>(bytes.encode(record)) == r
 pub table Problem | message: Str {
   no_store        | "no passes have been ingested into this folder"
   not_safe        | "the log can't be made safe from a power cut until the disk has room"
+  changed         | "the log changed while it was being read"
 }
 
 // Records each of these passes that's new, and creates the store if there's none. Returns the
@@ -34,7 +37,7 @@ pub table Problem | message: Str {
 pub fn ingest(folder: Path, passes: [Pass]) -> (Alerts, List<Bool>) {
   claim if succeeds { is_logged(result.0, folder) }
   claim if succeeds {
-    last open(_, replayed) returned _
+    last read_log(_, replayed) returned _
       and is_fed(replayed.alerts.changes, passes, result.0, result.1)
   }
 
@@ -44,7 +47,7 @@ pub fn ingest(folder: Path, passes: [Pass]) -> (Alerts, List<Bool>) {
   }
 
   claim if succeeds {
-    last open(_, replayed) returned _
+    last read_log(_, replayed) returned _
       and if every pass in passes { replayed.alerts.has_pass(pass.id) } {
         result.0.all == replayed.alerts.all and wal.BlockingLog.append never called
       }
@@ -73,7 +76,7 @@ pub fn close(folder: Path, id: AlertId) -> Alerts {
   claim if succeeds { is_logged(result, folder) }
   claim if succeeds { not result.all.is_empty() }
   claim if succeeds {
-    last open(_, replayed) returned _
+    last read_log(_, replayed) returned _
       and if replayed.alerts.get(id) is some(alert) and alert.is_open() {
         last Clock.now returned now
           and result.changes == replayed.alerts.changes + [:close(id, now)]
@@ -95,7 +98,7 @@ pub fn reopen(folder: Path, id: AlertId) -> Alerts {
 
   // So a reopening is never recorded twice, and one that's refused leaves the log alone.
   claim if succeeds {
-    last open(_, replayed) returned _
+    last read_log(_, replayed) returned _
       and if replayed.alerts.get(id) is some(alert)
           and not replayed.alerts.has_open_alert(alert.beacon) {
             last Clock.now returned now
@@ -116,7 +119,7 @@ pub fn set_speed(folder: Path, id: AlertId, top_speed: Knots) -> Alerts {
   claim if succeeds { is_logged(result, folder) }
   claim if succeeds { not result.all.is_empty() }
   claim if succeeds {
-    last open(_, replayed) returned _
+    last read_log(_, replayed) returned _
       and if replayed.alerts.get(id) is some(alert) and alert.is_open() {
         result.changes == replayed.alerts.changes + [:set_speed(id, top_speed)]
       } else {
@@ -185,33 +188,70 @@ inline fn update(folder: Path, work: fn(edit Draft)) -> Alerts {
   // The log has a lock too, but that one turns a second command away, where this makes it wait.
   _turn = io.lock("{folder}/")
   var replayed = Replay {}
-  var log = open(folder, edit replayed)
+  read_log(folder, edit replayed)
+  var log = open_log(folder, replayed.count)
+
+  // Saving it now as well means that a full disk can't take a record and then refuse its tally.
+  tally.save(folder, replayed.count)
+
   var draft = Draft { logged: replayed.alerts.changes, alerts: replayed.alerts }
   work(edit draft)
-  if not draft.unlogged.changes.is_empty() { log.append(bytes.encode(draft.unlogged)) }
+  if not draft.unlogged.changes.is_empty() {
+    log.append(bytes.encode(draft.unlogged))
+    tally.save(folder, replayed.count + 1)
+  }
+
   draft.alerts
 }
 
-// The proofs take it from here that `replayed.records` are the log's. Only tests show that.
-fn open(folder: Path, edit replayed: Replay) -> wal.BlockingLog {
+// Replays the log as a reader, since a writer would cut off a damaged last record. The proofs take
+// it from here that `replayed.records` are the log's. Only tests show that.
+fn read_log(folder: Path, edit replayed: Replay) {
   proved require replayed.records.is_empty()
-  claim if succeeds {
-    replayed.is_intact and last wal.BlockingLog.is_ok returned true
+  claim if succeeds { replayed.is_intact }
+
+  wal.read(folder, log_name, record => replayed.add(record)) catch e {
+    if e.cause is not :missing { fail e }
+
+    // The log is new or lacks one of its two files, and only a writer can tell if that matters.
+    _ = wal.open_blocking(folder, log_name, record => replayed.add(record))
   }
 
-  log = wal.open_blocking(folder, log_name, record => replayed.add(record))
-  if not replayed.is_intact { panic("a log doesn't open if one of its records is refused") }
+  if not replayed.is_intact {
+    panic("a log can't be read if one of its records is refused")
+  }
+
+  if tally.load(folder) is some(tallied) and replayed.count < tallied {
+    fail error.failed(
+      "the log is damaged, and lacks an acknowledged change. Keep the folder as it is, and restore a backup",
+      :damaged,
+      :store,
+    )
+  }
+}
+
+// Opens the log as a writer, which clears up after a crash and makes its `count` records safe.
+fn open_log(folder: Path, count: Int) -> wal.BlockingLog {
+  claim if succeeds { last wal.BlockingLog.is_ok returned true }
+
+  var found = 0
+  log = wal.open_blocking(folder, log_name, _ => {
+    found += 1
+    true
+  })
+
+  if found != count { fail Problem.changed }
   if not log.is_ok() { fail Problem.not_safe }
   log
 }
 
-// These alerts are what the folder's log holds: the records that it opened with, and then the one
+// These alerts are what the folder's log holds: the records that were read, and then the one
 // that was appended and synced, if there was one.
 pub spec fn is_logged(stored: Alerts, folder: Path) -> Bool {
-  open.calls.size == 1
+  read_log.calls.size == 1
     and wal.BlockingLog.append.calls.size <= 1
     and wal.BlockingLog.append never failed
-    and any open(opened, replayed) returned _ {
+    and any read_log(opened, replayed) returned _ {
       opened == folder
         and (wal.BlockingLog.append called or is_replay_of(stored, replayed.records))
         and every wal.BlockingLog.append(_, record) returned _ {
@@ -222,16 +262,17 @@ pub spec fn is_logged(stored: Alerts, folder: Path) -> Bool {
 
 // The log could still be replayed with this record at its end.
 pub spec fn is_fit_to_append(record: [u8]) -> Bool {
-  last open(_, replayed) returned _ and can_replay(replayed.records + [record])
+  last read_log(_, replayed) returned _ and can_replay(replayed.records + [record])
 }
 
 // The alerts that a log's records lead to, as it hands them over one by one.
 type Replay {
   alerts: Alerts = Alerts.new(),
   is_intact: Bool = true,
+  count: Size = 0,
   records: ProofOnly<List<List<u8>>> = proof_only([]),
 }
-  claim @is_intact == can_replay(@records)
+  claim @is_intact == can_replay(@records) and @count == @records.size
   claim if @is_intact { @alerts.changes == changes_in(@records) }
 
 // Returns false if this record or an earlier one can't be read, or would break a rule.
@@ -241,6 +282,7 @@ fn Replay.add(edit self, saved: [u8]) -> Bool {
   proof model.stays_refused(changes_in(@records), changes_of(saved))
   @is_intact = @is_intact and replay(edit @alerts, saved)
   @records = proof_only(@records + [saved])
+  @count += 1
   @is_intact
 }
 

@@ -96,6 +96,12 @@ test "a store that has lost its log file is damaged, and not missing" {
   expect load("data") fails error.Error { cause: :damaged, .. }
 }
 
+test "a store that has lost only the log's spare file still opens" {
+  expected = ingest("data", [sample(1)]).0
+  io.remove("data/alerts.1")
+  expect load("data").all == expected.all
+}
+
 fn append_to_log(record: [u8]) {
   var log = wal.open_blocking("data", log_name, _ => true)
   log.append(record)
@@ -168,4 +174,22 @@ test "no damaged byte in any file drops an acknowledged change" (
   file = sim.one_of(files)
   end = Fs.files[file].find_last_where(old_byte => old_byte != 0) else 0
   expect_no_loss(expected, file, end - Sim.below(min(end + 1, sim.one_of([100, 10_000]))), byte)
+}
+
+test "a log that's cut short is refused, wherever the cut is" {
+  for name in [1, 2] { _ = ingest("data", [sample(name)]) }
+  newest = Fs.files["data/alerts.0"].find_bytes("P2") else panic("the log names each pass")
+  size = each(0..=newest)
+  Fs.files["data/alerts.0"].truncate(size)
+  expect load("data") fails error.Error { cause: :damaged, .. }
+}
+
+test "a store with no tally, as an earlier version left it, gets one from any command" {
+  expected = ingest("data", [sample(1)]).0
+  io.remove("data/alerts.tally")
+  expect load("data").all == expected.all
+
+  Disk.restart(0)
+  at = Fs.files["data/alerts.0"].find_bytes("P1") else panic("the log names each pass")
+  expect_no_loss(expected, "data/alerts.0", at, 'Q')
 }
