@@ -1005,6 +1005,19 @@ test "damage to the newest record is refused by every command, until it's undone
   })
 }
 
+// The 47th record ends as the fifth does.
+test "on a full disk, the alerts can be read after any number of ingests" with scenarios {
+  with_tool(() => {
+    count = each(46, 47, 48)
+    feed(count)
+    set_disk_fault(:full, optional: true)
+    expect output_of("open").count(": open, ") == count
+    expect output_of("ambiguous").count(": open, ") == count
+    expect output_of("history {count}").starts_with("alert {count}, beacon B{count}: open, ")
+    expect run_command("track 1").stderr == "beacons: alert 1 is ambiguous, so it has no track\n"
+  })
+}
+
 // The first version wrote this store, so don't make it again. Today's rule would break alert 1's
 // tie the other way. Alert 2's candidates agree by 3 cm, so a distance that grew would refuse the
 // log.
