@@ -193,3 +193,26 @@ test "a store with no tally, as an earlier version left it, gets one from any co
   at = Fs.files["data/alerts.0"].find_bytes("P1") else panic("the log names each pass")
   expect_no_loss(expected, "data/alerts.0", at, 'Q')
 }
+
+test "once a change has finished, reading the alerts changes nothing on the disk" (
+  padding: Padding,
+  steps: Steps,
+  loss: u8?,
+) {
+  var expected = ingest("data", [padded(padding)]).0
+  for step in steps { expected = step.run() }
+  if loss is some(seed) { Disk.restart(Int(seed)) }
+
+  changes = Fs.changes_tried
+  expect load("data").all == expected.all
+  expect Fs.changes_tried == changes
+}
+
+// The second pass is too long for the room that the log keeps at its end.
+test "the alerts can be read after a full disk refuses a change, wherever the log ends" {
+  expected = ingest("data", [padded(each(1..=512))]).0
+  if each(true, false) { Fs.free_bytes = 0 } else { Fs.fullness = :full }
+  long = Pass { ..sample(1), id: PassId { beacon: "B9", name: "P".repeat(5000) } }
+  expect ingest("data", [long]) fails _
+  for _ in 0..2 { expect load("data").all == expected.all }
+}
