@@ -76,9 +76,10 @@
   even if the clock was set back in between. Each has the time when its command got its turn at the
   folder.
 - Every command but `ingest` fails until a pass has been recorded in the folder, so that a mistyped
-  folder doesn't look like a quiet day. Every command needs to be able to write to the folder.
-- A listing fails when the log can't be made safe, as on a disk that refuses every write or is full
-  just after a crash. It fails until the disk works or the folder is copied to another.
+  folder doesn't look like a quiet day.
+- `open`, `ambiguous`, `history` and `track` write to the folder only if the tally doesn't count every
+  record, as after a crash. They then fail if the log can't be made safe, until the disk has room or
+  the folder is copied to another. The other commands always write, even if they record nothing.
 - A record that a crash tore is dropped with one message, and its part is kept in alerts.torn.
 - A tally that's missing or damaged is made again from the log, with no message.
 - Nothing is ever erased, and each command replays the whole log. For a million passes that takes

@@ -132,13 +132,17 @@ have recorded its change, and it's safe to run again.
 If an acknowledged record is damaged or missing, every command exits with 3 and leaves the folder as it
 is. Restore the whole folder from a backup, since a newer tally refuses an older log.
 
+On a full disk, `open`, `ambiguous`, `history` and `track` still work, unless a crash or a disk error
+cut the last change short.
+
 ## Limits
 
 - Each pass of a beacon needs one name, never used again for that beacon. A new pass under an old name
   is refused and opens no alert, and one pass under two names counts as two.
-- A folder that an earlier version wrote gets its tally from the next command. Until then, damage to
-  its newest record or a log that was cut short can lose alerts, sometimes with no message. So can an
-  unfinished copy of a folder.
+- A folder that an earlier version wrote gets its tally from the next command that finds room for it,
+  so run `open` once when you upgrade. Until then a full disk can stop it being read, and damage to its
+  newest record or a log that was cut short can lose alerts, sometimes with no message.
+- An unfinished copy of the folder can lose alerts with no warning.
 - Officers who share a folder must share an account, since only the one that created a store may read
   or write its files.
 - A warning can't say for certain whether the position was wrong or the beacon has moved.

@@ -883,8 +883,14 @@ test "whatever fails, an alert is reopened or left as it was" with scenarios {
   })
 }
 
+// This log has no end mark, so `speed` starts by copying it to its other file. After a crash it's
+// copied back, which leaves the same records in different bytes.
 test "whatever fails, a speed is set or left as it was" with scenarios {
-  with_moving_beacons(() => check_all_or_nothing("speed 2 20", reads: ["track 2"]))
+  with_moving_beacons(
+    () => check_all_or_nothing("speed 2 20", reads: ["track 2", "open"], ignored_files: [
+      "data/alerts.0", "data/alerts.1",
+    ])
+  )
 }
 
 test "a speed that any command has shown survives a power cut" with scenarios {
@@ -950,17 +956,45 @@ test "with no space left, a pass isn't acknowledged and the alerts can be read" 
   })
 }
 
-// The log can't then mark its end, so the next command can't tell that its last record is safe.
-test "while the disk refuses every write, nothing is printed that might not last" with scenarios {
+test "while the disk refuses every write, nothing is acknowledged" with scenarios {
   with_two_alerts(() => {
     set_disk_fault(:full)
-    for command in ["ingest second", "open", "ingest first"] {
+    for command in ["ingest second", "ingest first"] {
       refused = run_command(command)
       expect refused.exit_code == 3 and refused.stdout.is_empty()
+      expect run_command("open") == CommandResult { stdout: ambiguous_1 + ambiguous_2 }
     }
 
     set_disk_fault(:ok)
     expect run_command("open").stdout == ambiguous_1 + ambiguous_2
+  })
+}
+
+test "on a full disk after a crash, nothing is printed that might not last" with scenarios {
+  with_two_alerts(() => {
+    _ = simulate(() => run_command("ingest second"))
+    set_disk_fault(:full, optional: true)
+    shown = run_command("open")
+    set_disk_fault(:ok)
+    power_loss()
+    restarted = output_of("open")
+    if shown.stdout.contains("settled at") { expect restarted == shown.stdout }
+  })
+}
+
+test "damage after a crash drops no pass that was then acknowledged" with scenarios {
+  with_two_alerts(() => {
+    if simulate(() => run_command("ingest second")).exit_code != 0 {
+      _ = output_of("ingest second")
+    }
+
+    power_loss()
+    for file in ["data/alerts.0", "data/alerts.1"] {
+      log = read_file_bytes(file) else panic("the log is there")
+      write_file(file, log.replace("B3", "C3"))
+    }
+
+    expect run_command("open").stderr.contains("damaged")
   })
 }
 
@@ -1044,6 +1078,14 @@ test "a store that an earlier version wrote comes back as it was" with scenarios
         closed at 2027-01-07T11:37:06.461246Z
 
       """
+  })
+}
+
+test "a store that an earlier version wrote can be read with no room for a tally" with scenarios {
+  with_tool(() => {
+    for (name, contents) in old_store { write_file("data/{name}", contents) }
+    main_host().edit_disk((edit disk) => disk.free_bytes = 0)
+    expect output_of("open").count(": open, settled") == 2
   })
 }
 

@@ -130,8 +130,7 @@ pub fn set_speed(folder: Path, id: AlertId, top_speed: Knots) -> Alerts {
   update_existing(folder, (edit draft) => _ = draft.make(draft.alerts.plan_speed(id, top_speed)))
 }
 
-// This opens the log as a writer does. `wal.read` could return a record that a killed ingest never
-// synced, and then a power cut could unsettle an alert that had been printed as settled.
+// This writes nothing if the last change finished, so it works on a full disk.
 pub fn load(folder: Path) -> Alerts {
   claim if succeeds { is_logged(result, folder) }
   claim wal.BlockingLog.append never called
@@ -139,18 +138,39 @@ pub fn load(folder: Path) -> Alerts {
   // A folder that has never had an alert can't pass for one where all of them are closed.
   claim if succeeds { not result.all.is_empty() }
 
-  update_existing(folder, (edit _) => {})
+  unless_empty(folder, () => {
+    _turn = take_turn(folder)
+    var replayed = Replay {}
+    is_tallied = read_log(folder, edit replayed)
+    if not is_tallied {
+      // A killed ingest may not have synced its record, and then a power cut could unsettle an
+      // alert that had been printed as settled.
+      _ = open_log(folder, replayed.count)
+
+      // The records are safe now and this acknowledges none, so the tally can wait for room.
+      tally.save(folder, replayed.count) catch _ {}
+    }
+
+    replayed.alerts
+  })
+}
+
+inline fn update_existing(folder: Path, work: fn(edit Draft)) -> Alerts {
+  unless_empty(folder, () => update(folder, work))
 }
 
 // A mistyped folder mustn't look like a store in which nobody is in distress, even if an ingest
 // that recorded nothing has left an empty log there.
-inline fn update_existing(folder: Path, work: fn(edit Draft)) -> Alerts {
+inline fn unless_empty<E>(folder: Path, command: fn() -> Alerts fails E) -> Alerts {
   has_log = io.exists("{folder}/{log_name}.0") or io.exists("{folder}/{log_name}.1")
   if not has_log { fail Problem.no_store }
-  stored = update(folder, work)
+  stored = command()
   if stored.all.is_empty() { fail Problem.no_store }
   stored
 }
+
+// The log has a lock too, but that one turns a second command away, where this makes it wait.
+fn take_turn(folder: Path) -> io.Lock { io.lock("{folder}/") }
 
 // The alerts, with the changes to them that haven't been logged yet.
 type Draft { alerts: Alerts, logged: ProofOnly<List<Change>>, unlogged: Record = Record {} }
@@ -185,10 +205,9 @@ fn Draft.make(edit self, planned: Change?) -> Bool {
 
 // It's inline so that each caller's proof sees what its own `work` does to the draft.
 inline fn update(folder: Path, work: fn(edit Draft)) -> Alerts {
-  // The log has a lock too, but that one turns a second command away, where this makes it wait.
-  _turn = io.lock("{folder}/")
+  _turn = take_turn(folder)
   var replayed = Replay {}
-  read_log(folder, edit replayed)
+  _ = read_log(folder, edit replayed)
   var log = open_log(folder, replayed.count)
 
   // Saving it now as well means that a full disk can't take a record and then refuse its tally.
@@ -204,9 +223,11 @@ inline fn update(folder: Path, work: fn(edit Draft)) -> Alerts {
   draft.alerts
 }
 
-// Replays the log as a reader, since a writer would cut off a damaged last record. The proofs take
-// it from here that `replayed.records` are the log's. Only tests show that.
-fn read_log(folder: Path, edit replayed: Replay) {
+// Replays the log as a reader, since a writer would cut off a damaged last record. Returns whether
+// the tally counts every record.
+//
+// The proofs take it from here that `replayed.records` are the log's. Only tests show that.
+fn read_log(folder: Path, edit replayed: Replay) -> Bool {
   proved require replayed.records.is_empty()
   claim if succeeds { replayed.is_intact }
 
@@ -221,13 +242,16 @@ fn read_log(folder: Path, edit replayed: Replay) {
     panic("a log can't be read if one of its records is refused")
   }
 
-  if tally.load(folder) is some(tallied) and replayed.count < tallied {
+  tallied = tally.load(folder) else return false
+  if replayed.count < tallied {
     fail error.failed(
       "the log is damaged, and lacks an acknowledged change. Keep the folder as it is, and restore a backup",
       :damaged,
       :store,
     )
   }
+
+  replayed.count == tallied
 }
 
 // Opens the log as a writer, which clears up after a crash and makes its `count` records safe.
