@@ -335,6 +335,68 @@ test "a precise pass far outside what two coarse ones settled gives a warning" w
   })
 }
 
+// Each beacon's P2 is fed last, and agrees with its P1. E2's other passes are no later than P2, and
+// E3 has drifted by the time of its P3.
+fn early_file() -> Text {
+  line_of("E1", "P1", at(57, -9), at(57, -1), "09:00")
+    + line_of("E1", "P3", at(57, -12), at(59, 4), "11:00")
+    + line_of("E1", "P2", at(57, -9), at(50, -1), "10:00")
+    + line_of("E2", "P1", at(57, -9), at(57, -1), "09:00")
+    + line_of("E2", "P3", at(57, -12), at(59, 4), "10:00")
+    + line_of("E2", "P4", at(54, -12), at(52, 4), "09:30")
+    + line_of("E2", "P2", at(57, -9), at(50, -1), "10:00")
+    + line_of("E3", "P3", at(57, -9.4), at(59, 4), "15:00")
+    + line_of("E3", "P1", at(57, -9), at(57, -1), "09:00")
+    + line_of("E3", "P2", at(57, -9), at(50, -1), "10:00")
+}
+
+const early_1 = """
+  alert 1, beacon E1: open, settled, 3 passes
+    settled at 57.000000, -9.000000 within 5000 m (passes P1 and P2 agree)
+    warning: this position conflicts with 1 of 1 later pass
+    candidate 57.000000, -12.000000 within 5000 m (pass P3)
+    candidate 59.000000, 4.000000 within 5000 m (pass P3)
+
+  """
+
+const early_2_and_3 = """
+  alert 2, beacon E2: open, settled, 4 passes
+    settled at 57.000000, -9.000000 within 5000 m (passes P1 and P2 agree)
+  alert 3, beacon E3: open, settled, 3 passes
+    settled at 57.000000, -9.000000 within 5000 m (passes P1 and P2 agree)
+    warning: the beacon seems to have moved
+    last seen at 57.000000, -9.400000 within 5000 m (pass P3 at 2027-01-07T15:00:00.000Z)
+
+  """
+
+test "a pass that's fed early warns if it was observed after both that agree" with scenarios {
+  with_tool(() => {
+    write_file("early", early_file())
+    expect output_of("ingest early")
+      == recorded("E1", ["P1", "P3", "P2"])
+        + recorded("E2", ["P1", "P3", "P4", "P2"], 2)
+        + recorded("E3", ["P3", "P1", "P2"], 3)
+        + early_1
+        + early_2_and_3
+    expect output_of("history 1") == """
+      alert 1, beacon E1: open, settled, 3 passes
+        pass P1 at 2027-01-07T09:00:00.000Z
+          candidate 57.000000, -9.000000 within 5000 m
+          candidate 57.000000, -1.000000 within 5000 m
+        pass P3 at 2027-01-07T11:00:00.000Z
+          candidate 57.000000, -12.000000 within 5000 m
+          candidate 59.000000, 4.000000 within 5000 m
+          conflicts with the settled position
+        pass P2 at 2027-01-07T10:00:00.000Z
+          candidate 57.000000, -9.000000 within 5000 m
+          candidate 50.000000, -1.000000 within 5000 m
+        settled at 57.000000, -9.000000 within 5000 m (passes P1 and P2 agree)
+
+      """
+    expect output_of("close 1") == early_1.replace("open", "closed")
+  })
+}
+
 // A candidate on the equator, where a degree is 111,195 m. The radii are multiples of 50 km, so no
 // sum of two is close to a distance.
 type Place = Int where -3 <= it <= 3
