@@ -1,6 +1,7 @@
 // Compares summaries and tracks with a plain model, which shares no code with them.
 import alerts { Alerts }
 import geometry { Degrees, Point }
+import random
 import alerts/passes { PassId }
 
 // A candidate on the equator. Places are a tenth of a degree apart, which is 11,119.508 m, so no
@@ -163,13 +164,46 @@ test "a summary and a track match a plain model" (
 
   (first, position) = if is_earlier_finer { (fed[0], earlier) } else { (fed[2], settling) }
   plain = plain_track(first, position, fed, knots)
+  later = fed[..3].filter(pass => pass.hour > hours[0] and pass.hour > hours[2]) + fed[3..]
   expected = "alert 1, beacon B1: open, settled, {fed.size} passes\n"
     + "  settled at {position.shown()} (passes P1 and P3 agree)\n"
-    + plain_warning(position, fed[3..], plain)
+    + plain_warning(position, later, plain)
     + plain_last_seen(plain)
 
   alert = stored.all[0]
   expect summary(alert) == expected
   expect alert.track().map(track => track_listing(alert, track))
     == "{expected}track at up to {knots} kn\n{plain.lines}{plain_drift(plain)}"
+}
+
+// P1 and P2 agree, and were observed first. The rest agree with nothing, so they can't settle it.
+test "the order of feeding never hides a conflict" (
+  hours: [Hour; 2],
+  strays: [Hour; 3],
+  seed: u64,
+) {
+  here = Spot { place: 0, radius: 5000 }
+  far = [100, 200, 300, 400, 500, 600, 700, 800].map(place => Spot { place, radius: 5000 })
+  var fed = List<PlainPass>()
+  for index, hour in hours {
+    fed.push(PlainPass { name: "P{index + 1}", hour, a: here, b: far[index] })
+  }
+
+  for index, hour in strays {
+    fed.push(PlainPass { name: "S{index}", hour: 10 + hour, a: far[2 + index], b: far[5 + index] })
+  }
+
+  var order = random.new(seed), stored = Alerts.new()
+  order.shuffle(edit fed)
+  for pass in fed {
+    if stored.plan_pass(pass.real()) is some(change) { stored.apply(change) }
+  }
+
+  last = fed.last_where(pass => pass.hour >= 10) else panic("there are strays")
+  expect summary(stored.all[0]).ends_with(
+    "  warning: this position conflicts with 3 of 3 later passes\n"
+      + "  candidate {last.a.shown()} (pass {last.name})\n"
+      + "  candidate {last.b.shown()} (pass {last.name})\n"
+  )
+  expect history(stored.all[0]).count("conflicts with the settled position") == 3
 }

@@ -152,10 +152,23 @@ pub spec fn is_kept(was: Alert, now: Alert) -> Bool {
         and ended.pass_count == was.passes.size))
 }
 
-// The pass at this index was recorded after the one that settled the alert.
+// The pass at this index was recorded after the one that settled the alert, or was observed after
+// both of those that agree.
 pub spec fn is_later(alert: Alert, index: Int) -> Bool {
   settlement = alert.settlement else return false
+  pass = alert.passes.get(index) else return false
+  is_fed_later(alert, index)
+    or (is_observed_before(alert, settlement.earlier.pass, pass.time)
+      and is_observed_before(alert, settlement.later.pass, pass.time))
+}
+
+spec fn is_fed_later(alert: Alert, index: Int) -> Bool {
+  settlement = alert.settlement else return false
   any at, pass in alert.passes { at < index and pass.id.name == settlement.later.pass }
+}
+
+spec fn is_observed_before(alert: Alert, name: Name, time: Moment) -> Bool {
+  alert.passes.find_where(pass => pass.id.name == name) is some(at) and alert.passes[at].time < time
 }
 
 // A later pass has no candidate that agrees with the settled position.
@@ -427,9 +440,9 @@ pub proof fn same_changes_give_the_same_tracks(before: Alerts, restarted: Alerts
   same_changes_give_the_same_alerts(before, restarted)
 }
 
-// `is_later` goes by names, but it comes to this: the alert was already settled when it got the
+// `is_fed_later` goes by names, but it comes to this: the alert was already settled when it got the
 // pass.
-pub proof fn later_means_fed_once_settled(
+pub proof fn fed_later_means_fed_once_settled(
   before: Alerts,
   change: Change,
   now: Alerts,
@@ -439,8 +452,8 @@ pub proof fn later_means_fed_once_settled(
 
   spec was = before.all[index]
   claim every at, _ in now.all[index].passes {
-    is_later(now.all[index], at)
-      == if at < was.passes.size { is_later(was, at) } else { was.settlement is not none }
+    is_fed_later(now.all[index], at)
+      == if at < was.passes.size { is_fed_later(was, at) } else { was.settlement is not none }
   }
 }
 
