@@ -23,8 +23,8 @@
    settled comes back settled, at the same position.
 7. Which of a pass's candidates is `a` and which is `b` never decides whether or where an alert
    settles, or where its track goes. They're only listed in that order.
-8. A settled position is never shown without a sign of it when a later pass conflicts, and never
-   carries a warning when none does.
+8. A settled position is never shown without a warning when a later pass conflicts, and never has one
+   when none does. In `history`, the warning is the mark on each such pass.
 9. A warning never moves or unsettles a position, and is the same after a restart.
 10. A track never guesses between a pass's candidates: each point after the first is in reach of the
     one before, while its mirror isn't.
@@ -35,7 +35,7 @@
 14. A damaged byte never silently drops an acknowledged change, and a crash never needs repair by hand.
 
 ## Other rules
-- For settling and conflicts, "later" means fed later. Only a track goes by the passes' times, to the
+- For settling, "later" means fed later. Tracks and warnings also go by the passes' times, to the
   microsecond. Passes never expire.
 - Distances are great circles on a sphere of the Earth's mean radius, within about 0.5% of the true
   ones. Angles are rounded to six places. Candidates exactly the sum of their radii apart agree.

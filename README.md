@@ -56,9 +56,10 @@ which pair wins if several agree.
 ## When later passes conflict
 
 A settled position never moves, so the alert warns you if the passes go on to say otherwise. Its
-*later passes* are those that it recorded after the one that settled it, in the order of feeding. One
-*conflicts* if neither of its candidates agrees with the position. Then the alert's summary
-shows how many conflict, and the candidates of the last of those to be fed:
+*later passes* are those that were fed after the one that settled it, and any fed earlier whose time is
+later than those of both passes that agree. An equal time isn't later. One *conflicts* if neither of its
+candidates agrees with the position. Then the alert's summary shows how many conflict, and the
+candidates of the last of those to be fed:
 
     alert 1, beacon X1: open, settled, 4 passes
       settled at 57.000000, -1.050000 within 5000 m (passes P1 and P2 agree)

@@ -69,7 +69,7 @@ pub fn summary(alert: Alert) -> Text {
   var text = heading(alert)
   if alert.settlement is some(settlement) and alert.track() is some(track) {
     text.add(settled_line(settlement))
-    return text + warning(settlement, alert.later_passes(), track) + last_seen_line(track)
+    return text + warning(alert, track) + last_seen_line(track)
   }
 
   for pass in alert.passes { text.add(candidate_lines(pass)) }
@@ -78,15 +78,17 @@ pub fn summary(alert: Alert) -> Text {
 }
 
 // Returns no text if none of the later passes conflicts with the position.
-fn warning(settlement: Settlement, later: [Pass], track: Track) -> Text {
-  latest = later.last_where(pass => settlement.conflicts_with(pass)) else return ""
-  if track.follows_all(later, pass => settlement.conflicts_with(pass)) {
+fn warning(alert: Alert, track: Track) -> Text {
+  conflicts = alert.conflicts()
+  latest = conflicts.last() else return ""
+  if track.follows_all(alert.passes, conflicts) {
     return "  warning: the beacon seems to have moved\n"
   }
 
-  conflicts = later.count(pass => settlement.conflicts_with(pass)).with_commas()
-  total = later.size.with_noun("later pass", "later passes")
-  "  warning: this position conflicts with {conflicts} of {total}\n{candidate_lines(latest)}"
+  later_count = alert.which_are_later().count(is_later => is_later)
+  total = later_count.with_noun("later pass", "later passes")
+  "  warning: this position conflicts with {conflicts.size.with_commas()} of {total}\n"
+    + candidate_lines(alert.passes[latest])
 }
 
 // Returns no text if the track has only its first point.
@@ -116,11 +118,13 @@ pub fn history(alert: Alert) -> Text {
     every past in alert.past_closures { result.contains(past_closure_lines(past)) }
   }
 
-  first_later = alert.passes.size - alert.later_passes().size
+  are_later = alert.which_are_later()
   var text = heading(alert), closures_shown = 0
   for index, pass in alert.passes {
-    invariant every at in first_later..index {
-      if alert.settlement is some(settlement) and settlement.conflicts_with(alert.passes[at]) {
+    invariant every at in 0..index {
+      if are_later[at]
+          and alert.settlement is some(settlement)
+          and settlement.conflicts_with(alert.passes[at]) {
         text.contains("conflicts with the settled position")
       }
     }
@@ -137,7 +141,7 @@ pub fn history(alert: Alert) -> Text {
     for candidate in [pass.a, pass.b] { text.add("    candidate {place(candidate)}\n") }
     if alert.settlement is some(settlement) {
       if settlement.later.pass == pass.id.name { text.add(settled_line(settlement)) }
-      if index >= first_later and settlement.conflicts_with(pass) {
+      if are_later[index] and settlement.conflicts_with(pass) {
         text.add("    conflicts with the settled position\n")
       }
     }

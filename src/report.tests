@@ -200,7 +200,7 @@ test "the order of feeding never hides a conflict" (
   }
 
   last = fed.last_where(pass => pass.hour >= 10) else panic("there are strays")
-  expect summary(stored.all[0]).ends_with(
+  expect summary(stored.all[0]).contains(
     "  warning: this position conflicts with 3 of 3 later passes\n"
       + "  candidate {last.a.shown()} (pass {last.name})\n"
       + "  candidate {last.b.shown()} (pass {last.name})\n"

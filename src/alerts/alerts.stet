@@ -4,7 +4,7 @@ pub module
 import geometry
 import ./model { PlainAlert, PlainClosure }
 import ./passes { Name, Pass, PassId }
-import ./settling { Settlement }
+import ./settling { Fix, Settlement }
 import ./tracking { Knots, Sighting, Track }
 
 // Alerts are numbered from 1, in the order that they were opened.
@@ -31,12 +31,37 @@ pub fn Alert.is_open(self) -> Bool { @closed_at is none }
 
 pub fn Alert.is_ambiguous(self) -> Bool { @settlement is none }
 
-// Returns the passes that were recorded after the one that settled the alert.
-pub fn Alert.later_passes(self) -> [Pass] {
+// Returns whether each pass is a later one, which can put the settled position in doubt.
+pub fn Alert.which_are_later(self) -> List<Bool> {
+  claim result.size == @passes.size
+  claim every index, _ in @passes { result[index] == is_later(self, index) }
+
+  settlement = @settlement else return List.filled(@passes.size, false)
+  settling_index = @index_of(settlement.later)
+  agreed_by = max(@passes[@index_of(settlement.earlier)].time, @passes[settling_index].time)
+  List.filled_by(@passes.size, index => index > settling_index or @passes[index].time > agreed_by)
+}
+
+// Returns the indexes of the later passes that conflict with the settled position, in order.
+pub fn Alert.conflicts(self) -> List<Size> {
+  claim every index in result { index < @passes.size and is_conflict(self, index) }
+  claim every index, _ in @passes {
+    if is_conflict(self, index) { result.has(index) }
+  }
+
   settlement = @settlement else return []
-  index = @passes.find_where(pass => pass.id.name == settlement.later.pass)
-    else panic("an alert has the pass that settled it")
-  @passes[index + 1..]
+  are_later = @which_are_later()
+  var found = List<Size>()
+  for index, pass in @passes {
+    if are_later[index] and settlement.conflicts_with(pass) { found.push(index) }
+  }
+
+  found
+}
+
+fn Alert.index_of(self, fix: Fix) -> Size {
+  @passes.find_where(pass => pass.id.name == fix.pass)
+    else panic("an alert has the passes that settled it")
 }
 
 // Returns none if the alert is ambiguous. A track is never stored, since any pass may change it.
@@ -59,8 +84,7 @@ pub fn Alert.track(self) -> Track? {
 
   settlement = try @settlement
   fix = settlement.chosen()
-  source = @passes.first_where(pass => pass.id.name == fix.pass)
-    else panic("an alert has the pass that gave its position")
+  source = @passes[@index_of(fix)]
   first = Sighting { pass: fix.pass, time: source.time, candidate: fix.candidate }
   tracking.follow(first, @passes, @top_speed)
 }
@@ -171,24 +195,24 @@ spec fn is_observed_before(alert: Alert, name: Name, time: Moment) -> Bool {
   alert.passes.find_where(pass => pass.id.name == name) is some(at) and alert.passes[at].time < time
 }
 
-// A later pass has no candidate that agrees with the settled position.
-pub spec fn has_conflict(alert: Alert) -> Bool {
+// The pass at this index is a later one, and has no candidate that agrees with the settled
+// position.
+pub spec fn is_conflict(alert: Alert, index: Int) -> Bool {
   settlement = alert.settlement else return false
-  any index, pass in alert.passes {
-    is_later(alert, index)
-      and not geometry.agree(settlement.position(), pass.a)
-      and not geometry.agree(settlement.position(), pass.b)
-  }
+  pass = alert.passes.get(index) else return false
+  is_later(alert, index)
+    and not geometry.agree(settlement.position(), pass.a)
+    and not geometry.agree(settlement.position(), pass.b)
+}
+
+pub spec fn has_conflict(alert: Alert) -> Bool {
+  any index, _ in alert.passes { is_conflict(alert, index) }
 }
 
 // Every later pass that conflicts gave a point of the track.
 pub spec fn are_conflicts_followed(alert: Alert, track: Track) -> Bool {
-  settlement = alert.settlement else return true
   every index, pass in alert.passes {
-    not is_later(alert, index)
-      or geometry.agree(settlement.position(), pass.a)
-      or geometry.agree(settlement.position(), pass.b)
-      or track.has_point_from(pass.id.name)
+    if is_conflict(alert, index) { track.has_point_from(pass.id.name) }
   }
 }
 

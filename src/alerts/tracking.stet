@@ -73,11 +73,10 @@ pub fn follow(first: Sighting, passes: [Pass], top_speed: Knots) -> Track {
 
 pub fn Track.has_second_point(self) -> Bool { @steps.any(step => step.verdict is :point(_)) }
 
-// Returns whether each of these passes that's wanted gave a point after the first.
-pub fn Track.follows_all(self, passes: [Pass], is_wanted: fn(Pass) -> Bool) -> Bool {
-  claim result == every pass in passes {
-    if is_wanted(pass) { @has_point_from(pass.id.name) }
-  }
+// Returns whether each of the passes at these indexes gave a point after the first.
+pub fn Track.follows_all(self, passes: [Pass], indexes: [Size]) -> Bool {
+  proved require every index in indexes { index < passes.size }
+  claim result == every index in indexes { @has_point_from(passes[index].id.name) }
 
   var followed = Set<Name>()
   for index, step in @steps {
@@ -89,7 +88,7 @@ pub fn Track.follows_all(self, passes: [Pass], is_wanted: fn(Pass) -> Bool) -> B
     if step.verdict is :point(_) { _ = followed.add(step.pass.id.name) }
   }
 
-  passes.all(pass => not is_wanted(pass) or followed.has(pass.id.name))
+  indexes.all(index => followed.has(passes[index].id.name))
 }
 
 pub data Drift { knots: F64, bearing: Bearing }
