@@ -812,6 +812,30 @@ test "an alert isn't reopened until its beacon's other alert is closed" with sce
   })
 }
 
+test "an open alert names its beacon's other alerts, and a closed one doesn't" with scenarios {
+  with_tool(() => {
+    write_file("early", early_file())
+    write_file("late", line_of("E1", "P0", at(57, -9), at(59, 4), "08:00"))
+    for command in ["ingest early", "close 1"] { _ = output_of(command) }
+    candidates = """
+        candidate 57.000000, -9.000000 within 5000 m (pass P0)
+        candidate 59.000000, 4.000000 within 5000 m (pass P0)
+
+      """
+
+    expect output_of("ingest late")
+      == recorded("E1", ["P0"], 4)
+        + "alert 4, beacon E1: open, ambiguous, 1 pass\n"
+        + "  see also closed alert 1 of this beacon\n"
+        + candidates
+    expect output_of("close 4") == "alert 4, beacon E1: closed, ambiguous, 1 pass\n{candidates}"
+
+    reopened = early_1.replace("3 passes\n", "3 passes\n  see also closed alert 4 of this beacon\n")
+    expect output_of("reopen 1") == reopened
+    expect output_of("open") == reopened + early_2_and_3
+  })
+}
+
 // The history of an alert, with the clock's times cut off after the hour.
 fn history_by_hour(id: Int) -> Text {
   var text = ""
