@@ -836,6 +836,69 @@ test "an open alert names its beacon's other alerts, and a closed one doesn't" w
   })
 }
 
+// With a `feed`, that beacon gets a pass, and a second one settles its alert.
+type Turn = feed(Bool) | close(Digit) | reopen(Digit) | close_and_feed(Bool)
+type Turns = List<Turn> where it.size <= 8
+
+// `beacons` has each alert's beacon, in order of number.
+fn expect_others_named(output: Str, beacons: [Text]) {
+  lines = output.lines()
+  var named = 0
+  for index, shown in lines {
+    ["alert", number, "beacon", _, "open,", ..] = shown.words().list() else continue
+    id = number.trim_suffix(",").to_int() else panic("a heading has a number")
+    others = List
+      .filled_by(beacons.size, at => at + 1)
+      .filter(other => other != id and beacons[other - 1] == beacons[id - 1])
+    if others.is_empty() { continue }
+    noun = if others.size == 1 { "alert" } else { "alerts" }
+    numbers = others.map(other => "{other}").join(", ")
+    expect lines[index + 1] == "  see also closed {noun} {numbers} of this beacon"
+    named += 1
+  }
+
+  expect output.count("see also") == named
+}
+
+test "no command shows an open alert without its beacon's other alerts" (turns: Turns)
+    with scenarios {
+  with_two_alerts(() => {
+    var beacons: List<Text> = ["B1", "B2"]
+    for number, turn in turns {
+      var commands = List<Text>()
+      match turn {
+        :close(id) => commands.push("close {id}")
+        :reopen(id) => commands.push("reopen {id}")
+        :feed(is_first) | :close_and_feed(is_first) => {
+          beacon = if is_first { "B1" } else { "B2" }
+          for index, owner in beacons {
+            if owner == beacon and turn is :close_and_feed(_) { commands.push("close {index + 1}") }
+          }
+
+          write_file("next", line(beacon, "Q{number}", 1, 50 + number))
+          commands.push("ingest next")
+        }
+      }
+
+      for command in commands {
+        output = run_command(command).stdout
+        if output.contains("recorded in alert {beacons.size + 1}\n") {
+          beacons.push(if output.contains("B1") { "B1" } else { "B2" })
+        }
+
+        expect_others_named(output, beacons)
+      }
+    }
+
+    for command in ["open", "ambiguous"] { expect_others_named(output_of(command), beacons) }
+    for id in 1..=beacons.size {
+      for command in ["history {id}", "track {id}", "speed {id} 20"] {
+        expect_others_named(run_command(command).stdout, beacons)
+      }
+    }
+  })
+}
+
 // The history of an alert, with the clock's times cut off after the hour.
 fn history_by_hour(id: Int) -> Text {
   var text = ""
