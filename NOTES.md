@@ -1,10 +1,9 @@
 # Notes
 
 ## Open questions
-- What should `reopen` do once a new pass has opened another alert for the same beacon? Rule 4 forbids
-  a second open one, so it's refused, and names the alert that's open. The officer can close that one
-  and then reopen the first, but the two aren't merged: passes in one never settle the other, warn of
-  its position or join its track.
+- Should a folder that an earlier version wrote be read on a full disk, even if its log can't be shown to
+  be safe? Until it has a tally, a log that ended normally can look just like one whose last sync failed.
+  Rule 6 wins for now, so the command fails until the disk has room.
 
 ## Rules that must always hold
 1. An alert is settled only when candidates from two different passes lie within the sum of their
@@ -33,6 +32,7 @@
 12. Reopening loses no pass and no record of a closure, and never moves a settled position.
 13. Nothing but `reopen` alters a closed alert.
 14. A damaged byte never silently drops an acknowledged change, and a crash never needs repair by hand.
+15. An open alert is never shown without naming its beacon's other alerts.
 
 ## Other rules
 - For settling, "later" means fed later. Tracks and warnings also go by the passes' times, to the
@@ -69,7 +69,8 @@
 - Once a speed has been set or an alert reopened in a folder, a version that lacks that command refuses
   to open it.
 - Names are shown in upper case. Blank lines and unknown fields in a pass file are ignored.
-- Alerts are numbered from 1 as they open, and listed in that order. A number is never reused.
+- Alerts are numbered from 1 as they open, and listed in that order. A number is never reused, and is
+  written with no commas. A `see also` line has all of its numbers, however many there are.
 - An ambiguous alert can be closed. Closing a closed alert or reopening an open one succeeds, and
   records nothing.
 - `history` has every closure and reopening among the passes, in the order that they were recorded,

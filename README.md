@@ -116,7 +116,14 @@ other open one, and its beacon's new passes can settle it against those from bef
 Reopening an open alert prints its summary, and records nothing.
 
 A beacon never has two open alerts. So if a new pass has opened another since the closure, `reopen`
-is refused and names that one. To go back to the first, close the other and then reopen it.
+is refused and names that one. You can simply keep the newer alert. To go back to the older, close the
+newer and then reopen the older. That takes the newer passes off `open`, since alerts are never merged.
+
+Wherever an open alert is shown, its second line names its beacon's other alerts, if it has any, so that
+you can look at their `history`. A closed alert has no such line.
+
+    alert 1, beacon E1: open, settled, 3 passes
+      see also closed alert 4 of this beacon
 
 `history` shows when nobody was watching. It has every closure and reopening among the passes, in the
 order that they were recorded:

@@ -82,31 +82,33 @@ fn run(folder: Path, command: Command) -> Answer {
         and identical(given, files)
         and result == answer
       :open =>
-        last store.load(folder) returned stored and result.output == report.open_alerts(stored.all)
-      :ambiguous => last store.load(folder) returned stored
-        and result.output == report.ambiguous_alerts(stored.all)
+        last store.load(folder) returned stored and result.output == report.open_alerts(stored)
+      :ambiguous =>
+        last store.load(folder) returned stored and result.output == report.ambiguous_alerts(stored)
       :history(id) => last store.load(folder) returned stored
-        and result.output == if stored.get(id) is some(alert) { report.history(alert) } else { "" }
+        and result.output
+          == if stored.get(id) is some(alert) { report.history(alert, stored) } else { "" }
       :track(id) => last store.load(folder) returned stored
         and result.output
           == if stored.get(id) is some(alert) and alert.track() is some(track) {
-            report.track_listing(alert, track)
+            report.track_listing(alert, track, stored)
           } else {
             ""
           }
       :speed(id, knots) => last store.set_speed(folder, id, knots) returned stored
         and result.output
           == if stored.get(id) is some(alert) and alert.is_open() {
-            report.summary(alert)
+            report.summary(alert, stored)
           } else {
             ""
           }
       :close(id) => last store.close(folder, id) returned stored
-        and result.output == if stored.get(id) is some(alert) { report.summary(alert) } else { "" }
+        and result.output
+          == if stored.get(id) is some(alert) { report.summary(alert, stored) } else { "" }
       :reopen(id) => last store.reopen(folder, id) returned stored
         and result.output
           == if stored.get(id) is some(alert) and alert.is_open() {
-            report.summary(alert)
+            report.summary(alert, stored)
           } else {
             ""
           }
@@ -117,47 +119,48 @@ fn run(folder: Path, command: Command) -> Answer {
 
   match command {
     :ingest(files) => ingest(folder, files)
-    :open => Answer { output: report.open_alerts(store.load(folder).all) }
-    :ambiguous => Answer { output: report.ambiguous_alerts(store.load(folder).all) }
+    :open => Answer { output: report.open_alerts(store.load(folder)) }
+    :ambiguous => Answer { output: report.ambiguous_alerts(store.load(folder)) }
     :history(id) => show_one(store.load(folder), id, show_history)
     :track(id) => show_one(store.load(folder), id, show_track)
     :speed(id, knots) => show_one(store.set_speed(folder, id, knots), id, show_if_open)
     :close(id) => show_one(store.close(folder, id), id, show_summary)
-    :reopen(id) => {
-      stored = store.reopen(folder, id)
-      show_one(stored, id, alert => show_if_reopened(alert, stored))
-    }
+    :reopen(id) => show_one(store.reopen(folder, id), id, show_if_reopened)
   }
 }
 
-fn show_one(stored: Alerts, id: AlertId, show: fn(Alert) -> Answer) -> Answer {
+fn show_one(stored: Alerts, id: AlertId, show: fn(Alert, Alerts) -> Answer) -> Answer {
   alert = stored.get(id) else return Answer { refusals: ["there's no alert {id}"] }
-  show(alert)
+  show(alert, stored)
 }
 
-fn show_summary(alert: Alert) -> Answer { Answer { output: report.summary(alert) } }
+fn show_summary(alert: Alert, stored: Alerts) -> Answer {
+  Answer { output: report.summary(alert, stored) }
+}
 
-fn show_if_open(alert: Alert) -> Answer {
+fn show_if_open(alert: Alert, stored: Alerts) -> Answer {
   if alert.is_open() {
-    show_summary(alert)
+    show_summary(alert, stored)
   } else {
     Answer { refusals: ["alert {alert.id} is closed"] }
   }
 }
 
 fn show_if_reopened(alert: Alert, stored: Alerts) -> Answer {
-  if alert.is_open() { return show_summary(alert) }
+  if alert.is_open() { return show_summary(alert, stored) }
   other = stored.open_alert_of(alert.beacon) else panic("only another open alert keeps one closed")
   reason = "beacon {alert.beacon} already has alert {other} open"
   Answer { refusals: ["alert {alert.id} can't be reopened, since {reason}"] }
 }
 
-fn show_history(alert: Alert) -> Answer { Answer { output: report.history(alert) } }
+fn show_history(alert: Alert, stored: Alerts) -> Answer {
+  Answer { output: report.history(alert, stored) }
+}
 
-fn show_track(alert: Alert) -> Answer {
+fn show_track(alert: Alert, stored: Alerts) -> Answer {
   track = alert.track()
     else return Answer { refusals: ["alert {alert.id} is ambiguous, so it has no track"] }
-  Answer { output: report.track_listing(alert, track) }
+  Answer { output: report.track_listing(alert, track, stored) }
 }
 
 fn ingest(folder: Path, files: [cli.File]) -> Answer {
@@ -211,7 +214,9 @@ fn acknowledge(fed: [Pass], stored: Alerts, are_new: [Bool]) -> Answer {
     }
   }
 
-  for id in touched { answer.output.add(report.summary(stored.all[id - 1])) }
+  for id in touched {
+    answer.output.add(report.summary(stored.all[id - 1], stored))
+  }
 
   answer
 }

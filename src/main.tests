@@ -787,6 +787,11 @@ test "reopening an open alert succeeds, and records nothing" with scenarios {
   })
 }
 
+fn with_see_also(summary: Str, closed: Int) -> Text {
+  (heading, some(rest)) = summary.cut('\n') else panic("a summary has several lines")
+  "{heading}\n  see also closed alert {closed} of this beacon\n{rest}"
+}
+
 test "an alert isn't reopened until its beacon's other alert is closed" with scenarios {
   with_two_alerts(() => {
     _ = output_of("close 1")
@@ -800,7 +805,7 @@ test "an alert isn't reopened until its beacon's other alert is closed" with sce
     expect written_log() == log
 
     _ = output_of("close 3")
-    expect output_of("reopen 1") == ambiguous_1
+    expect output_of("reopen 1") == with_see_also(ambiguous_1, 3)
     expect run_command("reopen 3") == CommandResult {
       exit_code: 1,
       stderr: "beacons: alert 3 can't be reopened, since beacon B1 already has alert 1 open\n",
@@ -830,7 +835,7 @@ test "an open alert names its beacon's other alerts, and a closed one doesn't" w
         + candidates
     expect output_of("close 4") == "alert 4, beacon E1: closed, ambiguous, 1 pass\n{candidates}"
 
-    reopened = early_1.replace("3 passes\n", "3 passes\n  see also closed alert 4 of this beacon\n")
+    reopened = with_see_also(early_1, 4)
     expect output_of("reopen 1") == reopened
     expect output_of("open") == reopened + early_2_and_3
   })
@@ -1269,6 +1274,18 @@ test "an alert that an earlier version recorded gets its track" with scenarios {
     expect run_command("track 1") == CommandResult { stdout: raft_summary + raft_track }
     _ = output_of("speed 1 3")
     expect output_of("track 1").contains("track at up to 3 kn\n")
+  })
+}
+
+// A version that had no tally, no "see also" and no warning for a pass that's fed early wrote this
+// store, so don't make it again.
+const old_reopened_store = embed "old_reopened_store/"
+
+test "alerts that an earlier version recorded get the newer warnings and lines" with scenarios {
+  with_tool(() => {
+    for (name, contents) in old_reopened_store { write_file("data/{name}", contents) }
+    expect run_command("open")
+      == CommandResult { stdout: with_see_also(early_1, 4) + early_2_and_3 }
   })
 }
 

@@ -1,52 +1,56 @@
 // The text that the officer reads.
-import alerts { Alert, PastClosure }
+import alerts { Alert, AlertId, Alerts, PastClosure }
 import geometry { Candidate }
 import alerts/passes { Pass }
 import alerts/settling { Settlement }
 import alerts/tracking { Track, Verdict }
 
-pub fn open_alerts(all: [Alert]) -> Text {
+pub fn open_alerts(stored: Alerts) -> Text {
   // Nobody in distress is left off the list.
-  claim every alert in all {
-    if alert.closed_at is none { result.contains(summary(alert)) }
+  claim every alert in stored.all {
+    if alert.closed_at is none { result.contains(summary(alert, stored)) }
   }
 
-  summaries(all, alert => alert.is_open()) else "no open alerts\n"
+  summaries(stored, alert => alert.is_open()) else "no open alerts\n"
 }
 
-pub fn ambiguous_alerts(all: [Alert]) -> Text {
-  claim every alert in all {
-    if alert.closed_at is none and alert.settlement is none { result.contains(summary(alert)) }
+pub fn ambiguous_alerts(stored: Alerts) -> Text {
+  claim every alert in stored.all {
+    if alert.closed_at is none and alert.settlement is none {
+      result.contains(summary(alert, stored))
+    }
   }
 
-  summaries(all, alert => alert.is_open() and alert.is_ambiguous()) else "no ambiguous alerts\n"
+  summaries(stored, alert => alert.is_open() and alert.is_ambiguous()) else "no ambiguous alerts\n"
 }
 
 // Returns none if no alert is wanted.
-fn summaries(all: [Alert], is_wanted: fn(Alert) -> Bool) -> Text? {
-  claim every alert in all {
-    if is_wanted(alert) { result is some(text) and text.contains(summary(alert)) }
+fn summaries(stored: Alerts, is_wanted: fn(Alert) -> Bool) -> Text? {
+  claim every alert in stored.all {
+    if is_wanted(alert) {
+      result is some(text) and text.contains(summary(alert, stored))
+    }
   }
 
   var text = ""
-  for alert in all {
-    if is_wanted(alert) { text.add(summary(alert)) }
+  for alert in stored.all {
+    if is_wanted(alert) { text.add(summary(alert, stored)) }
   }
 
   if text.is_empty() { none } else { text }
 }
 
 // Says where the beacon is, or else every place where it may be.
-pub fn summary(alert: Alert) -> Text {
-  claim not result.is_empty()
+pub fn summary(alert: Alert, stored: Alerts) -> Text {
+  claim not result.is_empty() and result.starts_with(heading(alert, stored))
   claim if alert.settlement is some(settlement) { result.contains(place(settlement.position())) }
 
   // A position that's in doubt never looks sound, and a sound one is never put in doubt.
   claim if alert.settlement is some(settlement) and alert.track() is some(track) {
     if alerts.has_conflict(alert) {
-      result.starts_with("{heading(alert)}{settled_line(settlement)}  warning: ")
+      result.starts_with("{heading(alert, stored)}{settled_line(settlement)}  warning: ")
     } else {
-      result == heading(alert) + settled_line(settlement) + last_seen_line(track)
+      result == heading(alert, stored) + settled_line(settlement) + last_seen_line(track)
     }
   }
 
@@ -56,17 +60,17 @@ pub fn summary(alert: Alert) -> Text {
       and alerts.has_conflict(alert) {
     if alerts.are_conflicts_followed(alert, track) {
       result
-        == "{heading(alert)}{settled_line(settlement)}  warning: the beacon seems to have moved\n{last_seen_line(track)}"
+        == "{heading(alert, stored)}{settled_line(settlement)}  warning: the beacon seems to have moved\n{last_seen_line(track)}"
     } else {
       result.starts_with(
-        "{heading(alert)}{settled_line(settlement)}  warning: this position conflicts with "
+        "{heading(alert, stored)}{settled_line(settlement)}  warning: this position conflicts with "
       )
     }
   }
 
   claim if alert.track() is some(track) { result.ends_with(last_seen_line(track)) }
 
-  var text = heading(alert)
+  var text = heading(alert, stored)
   if alert.settlement is some(settlement) and alert.track() is some(track) {
     text.add(settled_line(settlement))
     return text + warning(alert, track) + last_seen_line(track)
@@ -109,7 +113,8 @@ fn candidate_lines(pass: Pass) -> Text {
 }
 
 // Lists all that has happened to the alert, in the order that it was recorded.
-pub fn history(alert: Alert) -> Text {
+pub fn history(alert: Alert, stored: Alerts) -> Text {
+  claim result.starts_with(heading(alert, stored))
   claim if alerts.has_conflict(alert) { result.contains("conflicts with the settled position") }
 
   // No time when nobody was watching is left out.
@@ -119,7 +124,7 @@ pub fn history(alert: Alert) -> Text {
   }
 
   are_later = alert.which_are_later()
-  var text = heading(alert), closures_shown = 0
+  var text = heading(alert, stored), closures_shown = 0
   for index, pass in alert.passes {
     invariant every at in 0..index {
       if are_later[at]
@@ -161,11 +166,11 @@ fn past_closure_lines(past: PastClosure) -> Text {
 }
 
 // Shows the summary, and then what each pass is to the track.
-pub fn track_listing(alert: Alert, track: Track) -> Text {
+pub fn track_listing(alert: Alert, track: Track, stored: Alerts) -> Text {
   // So a track is never shown without the alert's warning.
-  claim result.starts_with(summary(alert))
+  claim result.starts_with(summary(alert, stored))
 
-  var text = summary(alert) + "track at up to {track.top_speed} kn\n"
+  var text = summary(alert, stored) + "track at up to {track.top_speed} kn\n"
   text.add(track_line(track.first.pass, track.first.time, :point(track.first.candidate)))
   for step in track.steps {
     text.add(track_line(step.pass.id.name, step.pass.time, step.verdict))
@@ -186,7 +191,20 @@ fn track_line(pass: Str, time: Moment, verdict: Verdict) -> Text {
   "  pass {pass} at {time}: {finding}\n"
 }
 
-fn heading(alert: Alert) -> Text {
+// An open alert is never shown without its beacon's other alerts, which are all closed.
+fn heading(alert: Alert, stored: Alerts) -> Text {
+  if not alert.is_open() { return status_line(alert) }
+  status_line(alert) + see_also_line(stored.closed_alerts_of(alert.beacon))
+}
+
+// Returns no text if there are no such alerts.
+fn see_also_line(closed: [AlertId]) -> Text {
+  if closed.is_empty() { return "" }
+  noun = if closed.size == 1 { "alert" } else { "alerts" }
+  "  see also closed {noun} {closed.map(id => "{id}").join(", ")} of this beacon\n"
+}
+
+fn status_line(alert: Alert) -> Text {
   status = if alert.is_open() { "open" } else { "closed" }
   certainty = if alert.is_ambiguous() { "ambiguous" } else { "settled" }
   passes = alert.passes.size.with_noun("pass", "passes")

@@ -131,7 +131,7 @@ test "a history has just what was recorded, in order" (events: List<(Event, Hour
     is_open = event is not :close
   }
 
-  shown = history(stored.all[0])
+  shown = history(stored.all[0], stored)
   expect shown.lines().filter(line => line.ends_with("Z")).join("\n") == expected.join("\n")
 }
 
@@ -171,8 +171,8 @@ test "a summary and a track match a plain model" (
     + plain_last_seen(plain)
 
   alert = stored.all[0]
-  expect summary(alert) == expected
-  expect alert.track().map(track => track_listing(alert, track))
+  expect summary(alert, stored) == expected
+  expect alert.track().map(track => track_listing(alert, track, stored))
     == "{expected}track at up to {knots} kn\n{plain.lines}{plain_drift(plain)}"
 }
 
@@ -200,10 +200,16 @@ test "the order of feeding never hides a conflict" (
   }
 
   last = fed.last_where(pass => pass.hour >= 10) else panic("there are strays")
-  expect summary(stored.all[0]).contains(
+  expect summary(stored.all[0], stored).contains(
     "  warning: this position conflicts with 3 of 3 later passes\n"
       + "  candidate {last.a.shown()} (pass {last.name})\n"
       + "  candidate {last.b.shown()} (pass {last.name})\n"
   )
-  expect history(stored.all[0]).count("conflicts with the settled position") == 3
+  expect history(stored.all[0], stored).count("conflicts with the settled position") == 3
+}
+
+test see_also_line {
+  []           => ""
+  [4]          => "  see also closed alert 4 of this beacon\n"
+  [1, 2, 1007] => "  see also closed alerts 1, 2, 1007 of this beacon\n"
 }

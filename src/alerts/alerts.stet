@@ -95,6 +95,7 @@ data Place { alert: Size, pass: Size }
 pub type Alerts {
   pub readonly all: List<Alert> = [],
   open_by_beacon: Map<Name, Size> = Map(),
+  closed_by_beacon: Map<Name, Set<AlertId>> = Map(),
   places: Map<PassId, Place> = Map(),
   pub readonly changes: ProofOnly<List<Change>> = proof_only([]),  // all that have been applied
 }
@@ -104,12 +105,22 @@ pub type Alerts {
 
   claim every index, alert in @all { alert.id == index + 1 and is_sound(alert) }
 
-  // The indexes list exactly the open alerts, and exactly the passes.
+  // The indexes list exactly the open alerts, the closed ones and the passes.
   claim every index, alert in @all {
     if alert.is_open() { @open_by_beacon.get(alert.beacon) == index }
   }
   claim every beacon, index in @open_by_beacon {
     index < @all.size and @all[index].beacon == beacon and @all[index].is_open()
+  }
+  claim every index, alert in @all {
+    if not alert.is_open() {
+      @closed_by_beacon.get(alert.beacon) is some(ids) and ids.has(index + 1)
+    }
+  }
+  claim every beacon, ids in @closed_by_beacon {
+    every id in ids {
+      id <= @all.size and @all[id - 1].beacon == beacon and not @all[id - 1].is_open()
+    }
   }
   claim every index, alert in @all {
     every at, pass in alert.passes {
@@ -250,6 +261,19 @@ pub fn Alerts.open_alert_of(self, beacon: Name) -> AlertId? {
 
   index = try @open_by_beacon.get(beacon)
   index + 1
+}
+
+// Returns the numbers of the beacon's closed alerts, in order.
+pub fn Alerts.closed_alerts_of(self, beacon: Name) -> List<AlertId> {
+  claim result.is_sorted()
+  claim every alert in @all {
+    result.has(alert.id) == (alert.beacon == beacon and not alert.is_open())
+  }
+
+  claim every id in result { id <= @all.size }
+
+  ids = @closed_by_beacon.get(beacon) else return []
+  ids.keys().sorted()
 }
 
 // A change holds what was decided, and not only what was asked. So applying it again gives the same
@@ -403,6 +427,7 @@ pub fn Alerts.apply(edit self, change: Change) {
       edit alert = @all[id - 1]
       alert.closed_at = at
       _ = @open_by_beacon.swap_remove(alert.beacon)
+      _ = @closed_by_beacon.get_or_insert(alert.beacon, Set()).add(id)
     }
     :set_speed(id, top_speed) => @all[id - 1].top_speed = top_speed
     :reopen(id, at) => {
@@ -411,6 +436,7 @@ pub fn Alerts.apply(edit self, change: Change) {
       ended = PastClosure { closed_at, reopened_at: at, pass_count: alert.passes.size }
       alert.past_closures.push(ended)
       @open_by_beacon[alert.beacon] = id - 1
+      _ = @closed_by_beacon[alert.beacon].swap_remove(id)
     }
   }
 }
@@ -420,6 +446,17 @@ pub proof fn one_open_alert_per_beacon(alerts: Alerts) {
     every j, b in alerts.all {
       if a.beacon == b.beacon and a.is_open() and b.is_open() { i == j }
     }
+  }
+}
+
+// So an open alert that names its beacon's closed ones has named all the others.
+pub proof fn other_alerts_are_closed(alerts: Alerts, index: Size) {
+  require index < alerts.all.size and alerts.all[index].is_open()
+
+  spec alert = alerts.all[index]
+  claim every other in alerts.all {
+    alerts.closed_alerts_of(alert.beacon).has(other.id)
+      == (other.beacon == alert.beacon and other.id != alert.id)
   }
 }
 
