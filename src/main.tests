@@ -136,6 +136,26 @@ test "positions south and west keep their signs, even within a degree of zero" w
   })
 }
 
+test "a place that's written two ways settles an alert, even with no error" with scenarios {
+  with_tool(() => {
+    write_file(
+      "zero",
+      line_of("Z1", "P1", at(0, 180, 0), at(10, 0, 0), "09:00")
+        + line_of("Z1", "P2", at(0, -180, 0), at(20, 0, 0), "10:00")
+        + line_of("Z2", "P1", at(90, 0, 0), at(10, 0, 0), "09:00")
+        + line_of("Z2", "P2", at(90, 50, 0), at(20, 0, 0), "10:00"),
+    )
+    expect output_of("ingest zero")
+      == recorded("Z1", ["P1", "P2"]) + recorded("Z2", ["P1", "P2"], 2) + """
+        alert 1, beacon Z1: open, settled, 2 passes
+          settled at 0.000000, -180.000000 within 0 m (passes P1 and P2 agree)
+        alert 2, beacon Z2: open, settled, 2 passes
+          settled at 90.000000, 50.000000 within 0 m (passes P1 and P2 agree)
+
+        """
+  })
+}
+
 test "a repeat changes nothing, whatever its case or the order of its candidates" with scenarios {
   with_two_alerts(() => {
     write_file("again", each(line("B1", "P1", 1, 10), line("b1", "p1", 10, 1)))
