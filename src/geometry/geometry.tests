@@ -57,3 +57,32 @@ test "candidates agree up to the sum of their radii, and not a meter further" {
 test "agreement is mutual" (a: Candidate, b: Candidate) {
   expect agree(a, b) == agree(b, a) and agree(a, a)
 }
+
+// The poles and the date line, where a place has several spellings, and the points next to them.
+const edge_latitudes: List<Latitude> = [-90, -89.999999, 0, 57, 89.999999, 90]
+const edge_longitudes: List<Longitude> = [-180, -179.999999, 0, 50, 179.999999, 180]
+
+// A place's one spelling: a pole has longitude 0, and the date line 180.
+fn usual_spelling(point: Point) -> Point {
+  if point.latitude == 90 or point.latitude == -90 { return at(point.latitude, 0) }
+  at(point.latitude, if point.longitude == -180 { 180 } else { point.longitude })
+}
+
+fn expect_agreement_only_at_one_place(a: Point, b: Point) {
+  (first, second) = (Candidate { center: a, radius: 0 }, Candidate { center: b, radius: 0 })
+  is_one_place = usual_spelling(a) == usual_spelling(b)
+  expect agree(first, second) == is_one_place and are_within(first, second, 0.0) == is_one_place
+}
+
+test "with no error, candidates at the map's edges agree just when they're at one place" {
+  expect_agreement_only_at_one_place(
+    at(each(edge_latitudes), each(edge_longitudes)),
+    at(each(edge_latitudes), each(edge_longitudes)),
+  )
+}
+
+test "with no error, any candidates agree just when they're at one place" (a: Point, b: Point) {
+  for other in [b, at(a.latitude, b.longitude), at(a.latitude, -a.longitude)] {
+    expect_agreement_only_at_one_place(a, other)
+  }
+}
