@@ -39,6 +39,8 @@
   microsecond. Passes never expire.
 - Distances are great circles on a sphere of the Earth's mean radius, within about 0.5% of the true
   ones. Angles are rounded to six places. Candidates exactly the sum of their radii apart agree.
+- A place at a pole or on the date line is no distance from itself, however it's written. It's shown as
+  its pass wrote it, and a pass that comes again with another spelling has other data.
 - A coarse pass may delay precise ones. Take one at (57, -9) and (57, -1) within 200 km, and two
   within 5 km that agree only at (57, -9), with mirrors at (58, -1) and (56, -1). The alert waits for
   a pass whose mirror is clear of the coarse one's.

@@ -33,6 +33,9 @@ pub fn are_within(a: Candidate, b: Candidate, allowance: F64) -> Bool {
 
 // Returns the great-circle distance in meters, by the haversine formula.
 pub fn distance(a: Point, b: Point) -> F64 {
+  // Rounding would leave a nanometer between two spellings of one place.
+  if is_same_place(a, b) { return 0.0 }
+
   north = radians((b.latitude - a.latitude).abs())
   east = radians((b.longitude - a.longitude).abs())
   narrowing = radians(a.latitude).cos() * radians(b.latitude).cos()
@@ -51,6 +54,12 @@ pub fn bearing(from: Point, to: Point) -> Bearing {
   north = start.cos() * end.sin() - start.sin() * end.cos() * turn.cos()
   degrees = east.atan2(north).to_degrees().round().to_int() else panic("an angle is finite")
   degrees.floor_mod(360)
+}
+
+// A pole is at every longitude, and the date line is at both 180 and -180.
+fn is_same_place(a: Point, b: Point) -> Bool {
+  turn = (b.longitude - a.longitude).abs()
+  a.latitude == b.latitude and (turn == 0 or turn == 360 or a.latitude.abs() == 90)
 }
 
 fn haversine(angle: F64) -> F64 { (angle / 2.0).sin().powi(2) }
