@@ -191,6 +191,10 @@ Every command starts by *replaying* the log's records. Proved, of the log and th
 - A command adds at most one record, and never one that a replay would refuse.
 - A command works out its answer from exactly the alerts that the log's records lead to. Apart from
   help, nothing goes to standard output until the log has accepted the command's record.
+- `ingest`, `speed`, `close` and `reopen` succeed only once the tally counts every record, and it's never
+  given one that the log hasn't accepted. No command succeeds with fewer records than the tally gave.
+- If the tally counts every record, `open`, `ambiguous`, `history` and `track` neither add to the log nor
+  save the tally. That they write nothing at all is only tested.
 - A restart that gets the same records has every alert exactly as it was, with its top speed and its
   track. Records that were added since can't take away a pass, a settlement, or a closure or reopening
   from an alert's past.
@@ -208,6 +212,11 @@ Proved, of warnings:
 - `history` has at least one mark if a later pass conflicts.
 - No pass, closure, reopening, speed or restart takes a conflict away.
 
+Proved, of a beacon's other alerts:
+- An open alert's summary and its history have a `see also` line under the first line if its beacon has
+  other alerts. Otherwise, or if the alert is closed, the heading has just its first line. That the line
+  gives the right numbers is only tested.
+
 Proved, of tracks:
 - A track starts at the settled position, at its pass's time. It takes just the passes with later
   times, in order, and judges each by the rule above, whichever candidate is `a`.
@@ -223,8 +232,9 @@ The proofs stop at these, which are only tested:
 - **Drift,** and that a beacon within its top speed and its radii stays in reach.
 - **That an alert waits** when different earlier passes speak for different sides of the new one.
 - **The disk.** The proofs take it that the log syncs a record before accepting it, and hands each one
-  to the next replay once, in order. Tests try that with kills, power cuts, failing disks, damage,
-  commands that run at once, and a store that an earlier version wrote.
+  to the next replay once, in order, and that a tally reads back as it was saved. Tests try that with
+  kills, power cuts, full and failing disks, damaged bytes, commands that run at once, and stores that
+  earlier versions wrote.
 - **That a command succeeds** when the disk works, prints its answer and has the right exit code.
 - **Reading** the command line and pass files, and keeping their passes in order.
 - **The rest of the text:**
@@ -239,6 +249,6 @@ has fewer records than the tally. It's proved that it accepts all other records.
 
 ## Layout
 
-src/geometry has distances, src/alerts the rules, and src/store the log. The files directly in src/
-are the command. src/alerts/model.stet says what each change means, for the proofs. The src/old_*
-folders are stores that earlier versions wrote, for the tests.
+src/geometry has distances, src/alerts the rules, and src/store the log and its tally. The files
+directly in src/ are the command. src/alerts/model.stet says what each change means, for the proofs. The
+src/old_* folders are stores that earlier versions wrote, for the tests.

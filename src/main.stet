@@ -40,6 +40,9 @@ type Answer { output: Text = "", refusals: List<Text> = [] }
 claim before wal.BlockingLog.append(_, record) { store.is_fit_to_append(record) }
 claim before wal.BlockingLog.append(_, _) { wal.BlockingLog.append never called }
 
+// The tally never runs ahead of the log, so a crash can't look like damage.
+claim before tally.save(_, count) { store.is_safe_count(count) }
+
 claim never uses files except [
   files.read,
   io.make_folders,

@@ -33,7 +33,11 @@ fn summaries(stored: Alerts, is_wanted: fn(Alert) -> Bool) -> Text? {
   }
 
   var text = ""
-  for alert in stored.all {
+  for index, alert in stored.all {
+    invariant every done in stored.all[..index] {
+      if is_wanted(done) { not text.is_empty() and text.contains(summary(done, stored)) }
+    }
+
     if is_wanted(alert) { text.add(summary(alert, stored)) }
   }
 
@@ -83,6 +87,14 @@ pub fn summary(alert: Alert, stored: Alerts) -> Text {
 
 // Returns no text if none of the later passes conflicts with the position.
 fn warning(alert: Alert, track: Track) -> Text {
+  claim if not alerts.has_conflict(alert) {
+    result.is_empty()
+  } else if alerts.are_conflicts_followed(alert, track) {
+    result == "  warning: the beacon seems to have moved\n"
+  } else {
+    result.starts_with("  warning: this position conflicts with ")
+  }
+
   conflicts = alert.conflicts()
   latest = conflicts.last() else return ""
   if track.follows_all(alert.passes, conflicts) {
@@ -193,6 +205,13 @@ fn track_line(pass: Str, time: Moment, verdict: Verdict) -> Text {
 
 // An open alert is never shown without its beacon's other alerts, which are all closed.
 fn heading(alert: Alert, stored: Alerts) -> Text {
+  claim if alert.closed_at is none
+      and any other in stored.all { other.beacon == alert.beacon and other.closed_at is not none } {
+    result.starts_with("{status_line(alert)}  see also closed alert")
+  } else {
+    result == status_line(alert)
+  }
+
   if not alert.is_open() { return status_line(alert) }
   status_line(alert) + see_also_line(stored.closed_alerts_of(alert.beacon))
 }

@@ -35,7 +35,7 @@ pub table Problem | message: Str {
 // Records each of these passes that's new, and creates the store if there's none. Returns the
 // alerts, and whether each pass was new.
 pub fn ingest(folder: Path, passes: [Pass]) -> (Alerts, List<Bool>) {
-  claim if succeeds { is_logged(result.0, folder) }
+  claim if succeeds { is_logged(result.0, folder) and is_tallied(folder) }
   claim if succeeds {
     last read_log(_, replayed) returned _
       and is_fed(replayed.alerts.changes, passes, result.0, result.1)
@@ -73,7 +73,7 @@ spec fn is_fed(before: [Change], passes: [Pass], stored: Alerts, are_new: [Bool]
 // Closes the alert, if there's such an open one, and returns the alerts. Here and in `reopen`, the
 // clock is read during the turn, so that a command that had to wait can't record too early a time.
 pub fn close(folder: Path, id: AlertId) -> Alerts {
-  claim if succeeds { is_logged(result, folder) }
+  claim if succeeds { is_logged(result, folder) and is_tallied(folder) }
   claim if succeeds { not result.all.is_empty() }
   claim if succeeds {
     last read_log(_, replayed) returned _
@@ -93,7 +93,7 @@ pub fn close(folder: Path, id: AlertId) -> Alerts {
 
 // Reopens the alert, if there's such a one and its beacon has none open, and returns the alerts.
 pub fn reopen(folder: Path, id: AlertId) -> Alerts {
-  claim if succeeds { is_logged(result, folder) }
+  claim if succeeds { is_logged(result, folder) and is_tallied(folder) }
   claim if succeeds { not result.all.is_empty() }
 
   // So a reopening is never recorded twice, and one that's refused leaves the log alone.
@@ -116,7 +116,7 @@ pub fn reopen(folder: Path, id: AlertId) -> Alerts {
 
 // Sets the alert's top speed, if there's such an open one, and returns the alerts.
 pub fn set_speed(folder: Path, id: AlertId, top_speed: Knots) -> Alerts {
-  claim if succeeds { is_logged(result, folder) }
+  claim if succeeds { is_logged(result, folder) and is_tallied(folder) }
   claim if succeeds { not result.all.is_empty() }
   claim if succeeds {
     last read_log(_, replayed) returned _
@@ -134,6 +134,7 @@ pub fn set_speed(folder: Path, id: AlertId, top_speed: Knots) -> Alerts {
 pub fn load(folder: Path) -> Alerts {
   claim if succeeds { is_logged(result, folder) }
   claim wal.BlockingLog.append never called
+  claim if read_log returned true { open_log never called and tally.save never called }
 
   // A folder that has never had an alert can't pass for one where all of them are closed.
   claim if succeeds { not result.all.is_empty() }
@@ -141,8 +142,8 @@ pub fn load(folder: Path) -> Alerts {
   unless_empty(folder, () => {
     _turn = take_turn(folder)
     var replayed = Replay {}
-    is_tallied = read_log(folder, edit replayed)
-    if not is_tallied {
+    is_all_tallied = read_log(folder, edit replayed)
+    if not is_all_tallied {
       // A killed ingest may not have synced its record, and then a power cut could unsettle an
       // alert that had been printed as settled.
       _ = open_log(folder, replayed.count)
@@ -231,6 +232,13 @@ fn read_log(folder: Path, edit replayed: Replay) -> Bool {
   proved require replayed.records.is_empty()
   claim if succeeds { replayed.is_intact }
 
+  // A log that lacks a record in the tally is never accepted.
+  claim if succeeds {
+    last tally.load(folder) returned tallied
+      and result == (tallied == replayed.records.size)
+      and if tallied is some(count) { count <= replayed.records.size }
+  }
+
   wal.read(folder, log_name, record => replayed.add(record)) catch e {
     if e.cause is not :missing { fail e }
 
@@ -269,10 +277,11 @@ fn open_log(folder: Path, count: Int) -> wal.BlockingLog {
   log
 }
 
-// These alerts are what the folder's log holds: the records that were read, and then the one
-// that was appended and synced, if there was one.
+// These alerts are what the folder's log holds: the records that were read and are safe, and then
+// the one that was appended and synced, if there was one.
 pub spec fn is_logged(stored: Alerts, folder: Path) -> Bool {
   read_log.calls.size == 1
+    and (read_log returned true or open_log returned _)
     and wal.BlockingLog.append.calls.size <= 1
     and wal.BlockingLog.append never failed
     and any read_log(opened, replayed) returned _ {
@@ -282,6 +291,19 @@ pub spec fn is_logged(stored: Alerts, folder: Path) -> Bool {
           is_replay_of(stored, replayed.records + [record])
         }
     }
+}
+
+// The log has just this many records, and they're all safely on disk.
+pub spec fn is_safe_count(count: Int) -> Bool {
+  last read_log(_, replayed) returned _
+    and open_log returned _
+    and wal.BlockingLog.append never failed
+    and count == replayed.records.size + wal.BlockingLog.append.calls.size
+}
+
+// The folder's tally has been saved, and counts every record.
+spec fn is_tallied(folder: Path) -> Bool {
+  last tally.save(saved_in, count) returned _ and saved_in == folder and is_safe_count(count)
 }
 
 // The log could still be replayed with this record at its end.
