@@ -113,3 +113,24 @@ for delay in 0.01 0.02 0.04 0.06 0.08 0.1 0.15; do
 done
 "$PROGRAM" --data killed ingest retried > out
 expect_open 20000 killed "settled, 2 passes"
+
+# One beacon has 200 closed alerts, and its open one names them all.
+for alert in $(seq 200); do
+  passes "$alert" 1 1 | sed 's/"lon":[0-9]*/"lon":0/g' > next
+  "$PROGRAM" --data repeated ingest next > out
+  "$PROGRAM" --data repeated close "$alert" > out
+done
+"$PROGRAM" --data repeated reopen 7 > out
+expect_open 1 repeated "see also closed alerts $(seq -s ', ' 6), $(seq -s ', ' 8 200) of this beacon"
+
+# A damaged byte in a newest record of 100,000 passes is refused, and the folder is left as it is.
+"$PROGRAM" --data damaged ingest first > out
+LC_ALL=C sed -i 's/B99999/C99999/' damaged/alerts.0
+cksum damaged/* > before
+for command in open "ingest second" open; do
+  status=0
+  "$PROGRAM" --data damaged $command > out 2> complaint || status=$?
+  [ "$status" = 3 ]
+  grep -q "is damaged" complaint
+done
+cksum damaged/* | cmp - before
