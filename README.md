@@ -137,7 +137,7 @@ The folder holds a *log*, with a *record* of what each command changed, and a *t
 in alerts.tally. A change is acknowledged once both are on disk. A command that exits with 3 may still
 have recorded its change, and it's safe to run again.
 
-If an acknowledged record is damaged or missing, every command exits with 3 and leaves the folder as it
+If an acknowledged record is damaged or cut off, every command exits with 3 and leaves the folder as it
 is. Restore the whole folder from a backup, since a newer tally refuses an older log.
 
 On a full disk, `open`, `ambiguous`, `history` and `track` still work, unless a crash or a disk error

@@ -102,6 +102,11 @@ test "a store that has lost only the log's spare file still opens" {
   expect load("data").all == expected.all
 }
 
+test "nothing is added to a log whose records aren't those that were read" {
+  _ = ingest("data", [sample(1)])
+  expect open_log("data", each(0, 2)) fails Problem.changed
+}
+
 fn append_to_log(record: [u8]) {
   var log = wal.open_blocking("data", log_name, _ => true)
   log.append(record)
