@@ -153,7 +153,14 @@ cut the last change short.
 - An unfinished copy of the folder can lose alerts with no warning.
 - Officers who share a folder must share an account, since only the one that created a store may read
   or write its files.
-- A warning can't say for certain whether the position was wrong or the beacon has moved.
+- An ingest into a mistyped folder starts a new store there, with no message.
+- A folder's path can't end in `/.`.
+- No warning isn't a confirmation, since a coarse pass or a mirror alone can agree.
+- A warning can't say for certain whether the position was wrong or the beacon has moved. A drifting
+  beacon can get "conflicts with", even when `last seen` is right.
+- A coarse position can hide precise later passes, which its track calls `unclear`.
+- After a long gap, `last seen` can be a mirror, and only `history` shows the other candidate.
+- Passes never expire, so a very old one can settle an alert at a mirror.
 - A track trusts the passes' times and the top speed, so after a long gap a wrong position can look
   like a move.
 - A beacon too fast ever to settle has no track.
