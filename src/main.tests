@@ -5,11 +5,14 @@ import server/scenarios {
   CommandResult, check_all_or_nothing, check_concurrent, main_host, move_clock, power_loss,
   read_file_bytes, run_command, set_disk_fault, start_command, wait, write_file,
 }
-import /test/helpers { at, history_by_hour, line, line_of, output_of, recorded, with_see_also }
+import /test/helpers {
+  as_closed, at, history_by_hour, line, line_of, output_of, recorded, with_see_also,
+}
 import /test/samples {
-  ambiguous_1, ambiguous_2, ambiguous_3, ambiguous_4, date_line_summary, early_1, early_2_and_3,
-  early_file, followed_vessel_summary, lost_vessel_summary, mirror_history, mirror_summary,
-  raft_summary, raft_track, settled_1, with_moving_beacons, with_two_alerts,
+  b1_ambiguous, b1_settled, b2_ambiguous, b3_ambiguous, date_line_summary, early_conflict_summary,
+  early_file, early_moved_summary, early_unwarned_summary, followed_vessel_summary,
+  lone_pass_summary, lost_vessel_summary, mirror_history, mirror_summary, raft_summary, raft_track,
+  with_moving_beacons, with_two_alerts,
 }
 
 const first_example: [u8] = embed "../examples/first.jsonl"
@@ -28,12 +31,12 @@ test "an ingest acknowledges each pass, and shows its alert" with scenarios {
   with_tool(() => {
     expect run_command("ingest first").stdout
       == "pass P1 of beacon B1: recorded in alert 1\npass P1 of beacon B2: recorded in alert 2\n"
-        + ambiguous_1
-        + ambiguous_2
+        + b1_ambiguous
+        + b2_ambiguous
     expect run_command("ingest second") == CommandResult {
       stdout: "pass P2 of beacon B1: recorded in alert 1\npass P2 of beacon B3: recorded in alert 3\n"
-        + settled_1
-        + ambiguous_3,
+        + b1_settled
+        + b3_ambiguous,
     }
   })
 }
@@ -87,7 +90,7 @@ test "positions south and west keep their signs, even within a degree of zero" w
 
       """
 
-    expect run_command("close 1").stdout == summary.replace("open", "closed")
+    expect run_command("close 1").stdout == as_closed(summary)
   })
 }
 
@@ -115,7 +118,7 @@ test "a repeat changes nothing, whatever its case or the order of its candidates
   with_two_alerts(() => {
     write_file("again", each(line("B1", "P1", 1, 10), line("b1", "p1", 10, 1)))
     expect run_command("ingest again")
-      == CommandResult { stdout: "pass P1 of beacon B1: already in alert 1\n{ambiguous_1}" }
+      == CommandResult { stdout: "pass P1 of beacon B1: already in alert 1\n{b1_ambiguous}" }
   })
 }
 
@@ -124,7 +127,7 @@ test "a pass that comes again with other data is refused" with scenarios {
     write_file("again", line("B1", "P1", 1, 20))
     expect run_command("ingest again") == CommandResult {
       exit_code: 1,
-      stdout: ambiguous_1,
+      stdout: b1_ambiguous,
       stderr: "beacons: pass P1 of beacon B1: alert 1 has it with other data, which stands\n",
     }
   })
@@ -135,7 +138,7 @@ test "a bad line or a missing file doesn't hold up the other passes" with scenar
     write_file("mixed", line("B4", "P2", 181, 0) + line("B1", "P2", 20, 1))
     expect run_command("ingest missing mixed") == CommandResult {
       exit_code: 1,
-      stdout: "pass P2 of beacon B1: recorded in alert 1\n{settled_1}",
+      stdout: "pass P2 of beacon B1: recorded in alert 1\n{b1_settled}",
       stderr: "beacons: missing: no such file or folder\n"
         + "beacons: mixed:1: \"a.lon\": must be -180.0 to 180.0\n",
     }
@@ -145,16 +148,16 @@ test "a bad line or a missing file doesn't hold up the other passes" with scenar
 test "the open alerts and the ambiguous ones are listed" with scenarios {
   with_two_alerts(() => {
     _ = run_command("ingest second")
-    expect run_command("open") == CommandResult { stdout: settled_1 + ambiguous_2 + ambiguous_3 }
-    expect run_command("ambiguous") == CommandResult { stdout: ambiguous_2 + ambiguous_3 }
+    expect run_command("open") == CommandResult { stdout: b1_settled + b2_ambiguous + b3_ambiguous }
+    expect run_command("ambiguous") == CommandResult { stdout: b2_ambiguous + b3_ambiguous }
   })
 }
 
 test "a closed alert leaves the lists, and only a new pass opens another" with scenarios {
   with_two_alerts(() => {
-    expect run_command("close 1") == CommandResult { stdout: ambiguous_1.replace("open", "closed") }
-    expect run_command("open").stdout == ambiguous_2
-    expect run_command("ambiguous").stdout == ambiguous_2
+    expect run_command("close 1") == CommandResult { stdout: as_closed(b1_ambiguous) }
+    expect run_command("open").stdout == b2_ambiguous
+    expect run_command("ambiguous").stdout == b2_ambiguous
 
     _ = run_command("close 2")
     expect run_command("ingest first").stdout.contains("B1: already in alert 1")
@@ -204,9 +207,8 @@ test "an alert that settled at a mirror warns of the passes that say so" with sc
     expect run_command("open") == CommandResult { stdout: mirror_summary }
     expect run_command("history 1") == CommandResult { stdout: mirror_history }
     expect run_command("ambiguous") == CommandResult { stdout: "no ambiguous alerts\n" }
-    expect run_command("close 1")
-      == CommandResult { stdout: mirror_summary.replace("open", "closed") }
-    expect run_command("history 1").stdout.starts_with(mirror_history.replace("open", "closed"))
+    expect run_command("close 1") == CommandResult { stdout: as_closed(mirror_summary) }
+    expect run_command("history 1").stdout.starts_with(as_closed(mirror_history))
   })
 }
 
@@ -275,8 +277,9 @@ test "a pass that's fed early warns if it was observed after both that agree" wi
       == recorded("E1", ["P1", "P3", "P2"])
         + recorded("E2", ["P1", "P3", "P4", "P2"], 2)
         + recorded("E3", ["P3", "P1", "P2"], 3)
-        + early_1
-        + early_2_and_3
+        + early_conflict_summary
+        + early_unwarned_summary
+        + early_moved_summary
     expect output_of("history 1") == """
       alert 1, beacon E1: open, settled, 3 passes
         pass P1 at 2027-01-07T09:00:00.000Z
@@ -292,7 +295,7 @@ test "a pass that's fed early warns if it was observed after both that agree" wi
         settled at 57.000000, -9.000000 within 5000 m (passes P1 and P2 agree)
 
       """
-    expect output_of("close 1") == early_1.replace("open", "closed")
+    expect output_of("close 1") == as_closed(early_conflict_summary)
   })
 }
 
@@ -300,29 +303,29 @@ test "a pass that's fed early warns if it was observed after both that agree" wi
 // sum of two is close to a distance.
 type Place = Int where -3 <= it <= 3
 type Width = Int where 1 <= it <= 3
-data Spot { place: Place, width: Width }
+data DrawnCandidate { place: Place, width: Width }
 
-fn Spot.radius(self) -> Int { @width * 50_000 }
+fn DrawnCandidate.radius(self) -> Int { @width * 50_000 }
 
-fn Spot.as_json(self) -> Text { at(0, Degrees(@place), @radius()) }
+fn DrawnCandidate.as_json(self) -> Text { at(0, Degrees(@place), @radius()) }
 
-fn Spot.as_shown(self) -> Text { "0.000000, {@place}.000000 within {@radius()} m" }
+fn DrawnCandidate.as_shown(self) -> Text { "0.000000, {@place}.000000 within {@radius()} m" }
 
-fn Spot.misses(self, other: Spot) -> Bool {
+fn DrawnCandidate.misses(self, other: DrawnCandidate) -> Bool {
   (@place - other.place).abs() * 111_195 > @radius() + other.radius()
 }
 
 // There are few names, so some of these passes are repeats or are refused.
 type Digit = Int where 1 <= it <= 9
-data DrawnPass { name: Digit, hour: Digit, a: Spot, b: Spot }
+data DrawnPass { name: Digit, hour: Digit, a: DrawnCandidate, b: DrawnCandidate }
 type DrawnPasses = List<DrawnPass> where it.size <= 8
 
-fn DrawnPass.conflicts_with(self, position: Spot) -> Bool {
+fn DrawnPass.conflicts_with(self, position: DrawnCandidate) -> Bool {
   @a.misses(position) and @b.misses(position)
 }
 
 // The warning, given the passes that an alert recorded once it was settled.
-fn expected_warning(position: Spot, later: [DrawnPass]) -> Text {
+fn expected_warning(position: DrawnCandidate, later: [DrawnPass]) -> Text {
   conflicting = later.filter(pass => pass.conflicts_with(position))
   last = conflicting.last() else return ""
   noun = if later.size == 1 { "pass" } else { "passes" }
@@ -338,8 +341,8 @@ test "every command warns of just the later passes that conflict" (
 ) with scenarios {
   with_tool(() => {
     // P1 and P3 settle the alert, at either one's candidate. P2 agrees with neither.
-    earlier = Spot { place: 0, width: first }
-    settling = Spot { place: if first + third > 2 { 1 } else { 0 }, width: third }
+    earlier = DrawnCandidate { place: 0, width: first }
+    settling = DrawnCandidate { place: if first + third > 2 { 1 } else { 0 }, width: third }
     position = if first < third { earlier } else { settling }
     write_file(
       "start",
@@ -356,7 +359,7 @@ test "every command warns of just the later passes that conflict" (
       if pass.name > 3 and later.all(known => known.name != pass.name) {
         later.push(pass)
         history.add("  pass P{pass.name} at 2027-01-07T{time}:00.000Z\n")
-        for spot in [pass.a, pass.b] { history.add("    candidate {spot.as_shown()}\n") }
+        for drawn in [pass.a, pass.b] { history.add("    candidate {drawn.as_shown()}\n") }
         if pass.conflicts_with(position) {
           history.add("    conflicts with the settled position\n")
         }
@@ -381,9 +384,10 @@ test "every command warns of just the later passes that conflict" (
 
 test "a summary says where the beacon was last seen, and if it seems to have moved" with scenarios {
   with_moving_beacons(() => {
-    expect output_of("open") == raft_summary + lost_vessel_summary + date_line_summary + ambiguous_4
-    expect output_of("ambiguous") == ambiguous_4
-    expect output_of("close 1") == raft_summary.replace("open", "closed")
+    expect output_of("open")
+      == raft_summary + lost_vessel_summary + date_line_summary + lone_pass_summary
+    expect output_of("ambiguous") == lone_pass_summary
+    expect output_of("close 1") == as_closed(raft_summary)
   })
 }
 
@@ -410,7 +414,7 @@ test "a track lists each pass that was taken and the drift, even once it's close
   with_moving_beacons(() => {
     expect run_command("track 1") == CommandResult { stdout: raft_summary + raft_track }
     _ = run_command("close 1")
-    expect output_of("track 1") == raft_summary.replace("open", "closed") + raft_track
+    expect output_of("track 1") == as_closed(raft_summary) + raft_track
   })
 }
 
@@ -431,7 +435,7 @@ test "a track whose ends agree shows no drift" with scenarios {
 test "a track with one point shows no drift" with scenarios {
   with_two_alerts(() => {
     _ = run_command("ingest second")
-    expect output_of("track 1") == settled_1 + """
+    expect output_of("track 1") == b1_settled + """
       track at up to 10 kn
         pass P2 at 2027-01-07T09:15:00.000Z: 0.000000, 1.000000 within 5000 m
         no drift shown
@@ -480,9 +484,9 @@ test "a speed is a whole number from 0 to 999" with scenarios {
 
 test "an ambiguous alert keeps its speed for when it settles" with scenarios {
   with_two_alerts(() => {
-    expect run_command("speed 1 35") == CommandResult { stdout: ambiguous_1 }
+    expect run_command("speed 1 35") == CommandResult { stdout: b1_ambiguous }
     _ = run_command("ingest second")
-    expect output_of("track 1").starts_with("{settled_1}track at up to 35 kn\n")
+    expect output_of("track 1").starts_with("{b1_settled}track at up to 35 kn\n")
   })
 }
 
@@ -501,7 +505,7 @@ test "a closed alert keeps its speed, and the beacon's next alert starts at 10 k
   })
 }
 
-const watched_1 = """
+const moved_summary = """
   alert 1, beacon A1: open, settled, 3 passes
     settled at 57.000000, -9.050000 within 4000 m (passes P1 and P2 agree)
     warning: the beacon seems to have moved
@@ -509,7 +513,7 @@ const watched_1 = """
 
   """
 
-const watched_2 = """
+const unsettled_summary = """
   alert 2, beacon B2: open, ambiguous, 1 pass
     candidate -33.000000, 151.000000 within 5000 m (pass P1)
     candidate -35.000000, 160.000000 within 5000 m (pass P1)
@@ -527,13 +531,16 @@ test "a reopened alert is as it was, is listed again and takes new passes" with 
         + repeated,
     )
     expect output_of("ingest watch")
-      == recorded("A1", ["P1", "P2", "P3"]) + recorded("B2", ["P1"], 2) + watched_1 + watched_2
-    expect output_of("close 1") == watched_1.replace("open", "closed")
-    expect output_of("close 2") == watched_2.replace("open", "closed")
-    expect run_command("reopen 2") == CommandResult { stdout: watched_2 }
-    expect run_command("reopen 1") == CommandResult { stdout: watched_1 }
-    expect output_of("open") == watched_1 + watched_2
-    expect output_of("ambiguous") == watched_2
+      == recorded("A1", ["P1", "P2", "P3"])
+        + recorded("B2", ["P1"], 2)
+        + moved_summary
+        + unsettled_summary
+    expect output_of("close 1") == as_closed(moved_summary)
+    expect output_of("close 2") == as_closed(unsettled_summary)
+    expect run_command("reopen 2") == CommandResult { stdout: unsettled_summary }
+    expect run_command("reopen 1") == CommandResult { stdout: moved_summary }
+    expect output_of("open") == moved_summary + unsettled_summary
+    expect output_of("ambiguous") == unsettled_summary
 
     write_file(
       "next",
@@ -583,7 +590,7 @@ test "reopening an open alert succeeds, and records nothing" with scenarios {
     }
 
     log = written_log()
-    expect run_command("reopen 1") == CommandResult { stdout: ambiguous_1 }
+    expect run_command("reopen 1") == CommandResult { stdout: b1_ambiguous }
     expect written_log() == log
   })
 }
@@ -601,7 +608,7 @@ test "an alert isn't reopened until its beacon's other alert is closed" with sce
     expect written_log() == log
 
     _ = output_of("close 3")
-    expect output_of("reopen 1") == with_see_also(ambiguous_1, 3)
+    expect output_of("reopen 1") == with_see_also(b1_ambiguous, 3)
     expect run_command("reopen 3") == CommandResult {
       exit_code: 1,
       stderr: "beacons: alert 3 can't be reopened, since beacon B1 already has alert 1 open\n",
@@ -631,9 +638,9 @@ test "an open alert names its beacon's other alerts, and a closed one doesn't" w
         + candidates
     expect output_of("close 4") == "alert 4, beacon E1: closed, ambiguous, 1 pass\n{candidates}"
 
-    reopened = with_see_also(early_1, 4)
+    reopened = with_see_also(early_conflict_summary, 4)
     expect output_of("reopen 1") == reopened
-    expect output_of("open") == reopened + early_2_and_3
+    expect output_of("open") == reopened + early_unwarned_summary + early_moved_summary
   })
 }
 
@@ -850,10 +857,10 @@ test "an acknowledged reopening survives a power cut, and is recorded once" with
     next_answer = if each(true, false) { run_command("reopen 1").stdout } else { "" }
     power_loss()
     if (first_answer.stdout + next_answer).contains("alert 1") {
-      expect output_of("open") == ambiguous_1 + ambiguous_2
+      expect output_of("open") == b1_ambiguous + b2_ambiguous
     }
 
-    expect output_of("reopen 1") == ambiguous_1
+    expect output_of("reopen 1") == b1_ambiguous
     history = output_of("history 1")
     expect history.count("  closed at ") == 1 and history.count("  reopened at ") == 1
   })
@@ -864,12 +871,12 @@ test "whatever fails in the very first ingest, running it again finishes it" wit
     printed = simulate(() => run_command("ingest first")).stdout
     power_loss()
     if not printed.is_empty() {
-      expect run_command("open").stdout == ambiguous_1 + ambiguous_2
+      expect run_command("open").stdout == b1_ambiguous + b2_ambiguous
     }
 
     expect run_command("ingest first").exit_code == 0
     power_loss()
-    expect run_command("open").stdout == ambiguous_1 + ambiguous_2
+    expect run_command("open").stdout == b1_ambiguous + b2_ambiguous
   })
 }
 
@@ -881,7 +888,11 @@ test "an alert that any command printed as settled comes back settled" with scen
     power_loss()
     was_settled = (first_answer.stdout + next_answer.stdout).contains("settled at")
     expect run_command("open").stdout
-      == if was_settled { settled_1 + ambiguous_2 + ambiguous_3 } else { ambiguous_1 + ambiguous_2 }
+      == if was_settled {
+        b1_settled + b2_ambiguous + b3_ambiguous
+      } else {
+        b1_ambiguous + b2_ambiguous
+      }
   })
 }
 
@@ -891,7 +902,7 @@ test "with no space left, a pass isn't acknowledged and the alerts can be read" 
     main_host().edit_disk((edit disk) => disk.free_bytes = 0)
     refused = run_command("ingest many")
     expect refused.exit_code == 3 and refused.stdout.is_empty()
-    expect run_command("open").stdout == ambiguous_1 + ambiguous_2
+    expect run_command("open").stdout == b1_ambiguous + b2_ambiguous
   })
 }
 
@@ -901,11 +912,11 @@ test "while the disk refuses every write, nothing is acknowledged" with scenario
     for command in ["ingest second", "ingest first"] {
       refused = run_command(command)
       expect refused.exit_code == 3 and refused.stdout.is_empty()
-      expect run_command("open") == CommandResult { stdout: ambiguous_1 + ambiguous_2 }
+      expect run_command("open") == CommandResult { stdout: b1_ambiguous + b2_ambiguous }
     }
 
     set_disk_fault(:ok)
-    expect run_command("open").stdout == ambiguous_1 + ambiguous_2
+    expect run_command("open").stdout == b1_ambiguous + b2_ambiguous
   })
 }
 
@@ -951,7 +962,7 @@ test "damage to an acknowledged pass is reported" with scenarios {
 }
 
 // Ingests one pass for each of the beacons B1, B2 and so on, with a command for each.
-fn feed(count: Int) {
+fn ingest_one_by_one(count: Int) {
   for number in 1..=count {
     write_file("next", line_of("B{number}", "P1", at(57, -9), at(57, -1), "09:00"))
     _ = output_of("ingest next")
@@ -963,7 +974,7 @@ fn feed(count: Int) {
 test "damage to the newest record is refused by every command, until it's undone" with scenarios {
   with_tool(() => {
     count = each(4, 5, 6)
-    feed(count)
+    ingest_one_by_one(count)
     file = if count == 6 { "data/alerts.1" } else { "data/alerts.0" }
     sound = read_file_bytes(file) else panic("the log is there")
     write_file(file, sound.replace("B{count}", "C{count}"))
@@ -982,7 +993,7 @@ test "damage to the newest record is refused by every command, until it's undone
 test "on a full disk, the alerts can be read after any number of ingests" with scenarios {
   with_tool(() => {
     count = each(46, 47, 48)
-    feed(count)
+    ingest_one_by_one(count)
     set_disk_fault(:full, optional: true)
     expect output_of("open").count(": open, ") == count
     expect output_of("ambiguous").count(": open, ") == count
@@ -1069,8 +1080,11 @@ const old_reopened_store = embed "old_reopened_store/"
 test "alerts that an earlier version recorded get the newer warnings and lines" with scenarios {
   with_tool(() => {
     for (name, contents) in old_reopened_store { write_file("data/{name}", contents) }
-    expect run_command("open")
-      == CommandResult { stdout: with_see_also(early_1, 4) + early_2_and_3 }
+    expect run_command("open") == CommandResult {
+      stdout: with_see_also(early_conflict_summary, 4)
+        + early_unwarned_summary
+        + early_moved_summary,
+    }
   })
 }
 
@@ -1133,6 +1147,6 @@ test "a pass stays recorded if nobody reads its acknowledgment" with scenarios {
     process = start_command("ingest second")
     process.close_output()
     expect process.wait_for_exit(1m) == 3
-    expect run_command("open").stdout.starts_with(settled_1)
+    expect run_command("open").stdout.starts_with(b1_settled)
   })
 }

@@ -8,43 +8,48 @@ import alerts/passes { PassId }
 // distance here is within a centimeter of a whole number of meters.
 type Place = Int where -4 <= it <= 4
 type Width = Int where 1 <= it <= 3
-data Spot { place: Int, radius: Int }
+data PlainCandidate { place: Int, radius: Int }
 
-fn Spot.candidate(self) -> Candidate {
+fn PlainCandidate.real(self) -> Candidate {
   center = Point { latitude: 0, longitude: Degrees(0.1) * @place }
   Candidate { center, radius: @radius }
 }
 
-fn Spot.shown(self) -> Text {
-  "0.000000, {@candidate().center.longitude} within {@radius} m"
+fn PlainCandidate.shown(self) -> Text { "0.000000, {@real().center.longitude} within {@radius} m" }
+
+fn PlainCandidate.millimeters_to(self, other: PlainCandidate) -> Int {
+  (@place - other.place).abs() * 11_119_508
 }
 
-fn Spot.millimeters_to(self, other: Spot) -> Int { (@place - other.place).abs() * 11_119_508 }
-
-fn Spot.reaches(self, other: Spot, allowance: Int = 0) -> Bool {
+fn PlainCandidate.reaches(self, other: PlainCandidate, allowance: Int = 0) -> Bool {
   @millimeters_to(other) <= (@radius + other.radius + allowance) * 1000
 }
 
-data PlainPass { name: Text, hour: Int, a: Spot, b: Spot }
+data PlainPass { name: Text, hour: Int, a: PlainCandidate, b: PlainCandidate }
 
 fn PlainPass.time(self) -> Moment { Moment.epoch() + @hour * 1h }
 
 fn PlainPass.real(self) -> Pass {
   id = PassId { beacon: "B1", name: @name }
-  Pass { id, time: @time(), a: @a.candidate(), b: @b.candidate() }
+  Pass { id, time: @time(), a: @a.real(), b: @b.real() }
 }
 
-// The listing's lines, and each point as its pass and the spot that was chosen.
-data PlainTrack { lines: Text, points: List<(PlainPass, Spot)> }
+// The listing's lines, and each point as its pass and the candidate that was chosen.
+data PlainTrack { lines: Text, points: List<(PlainPass, PlainCandidate)> }
 
-fn plain_track(first: PlainPass, position: Spot, all: [PlainPass], knots: Int) -> PlainTrack {
+fn plain_track(
+  first: PlainPass,
+  position: PlainCandidate,
+  all: [PlainPass],
+  knots: Int,
+) -> PlainTrack {
   var lines = "  pass {first.name} at {first.time()}: {position.shown()}\n"
-  var points: List<(PlainPass, Spot)> = [(first, position)]
+  var points: List<(PlainPass, PlainCandidate)> = [(first, position)]
   for hour in first.hour + 1..10 {
     for pass in all.filter(pass => pass.hour == hour).sorted_by(pass => copy pass.name) {
       (last_pass, last) = points[points.size - 1]
       allowance = knots * 1852 * (hour - last_pass.hour)
-      finding = match [pass.a, pass.b].filter(spot => last.reaches(spot, allowance)) {
+      finding = match [pass.a, pass.b].filter(candidate => last.reaches(candidate, allowance)) {
         [] => "out of reach"
         [only] if only.radius > last.radius + allowance => "too coarse"
         [only] => {
@@ -61,7 +66,7 @@ fn plain_track(first: PlainPass, position: Spot, all: [PlainPass], knots: Int) -
   PlainTrack { lines, points }
 }
 
-fn plain_warning(position: Spot, later: [PlainPass], track: PlainTrack) -> Text {
+fn plain_warning(position: PlainCandidate, later: [PlainPass], track: PlainTrack) -> Text {
   conflicts = later.filter(pass => not position.reaches(pass.a) and not position.reaches(pass.b))
   last = conflicts.last() else return ""
   if conflicts.all(pass => track.points.any(point => point.0 == pass)) {
@@ -75,8 +80,8 @@ fn plain_warning(position: Spot, later: [PlainPass], track: PlainTrack) -> Text 
 }
 
 fn plain_last_seen(track: PlainTrack) -> Text {
-  [_, .., (pass, spot)] = track.points else return ""
-  "  last seen at {spot.shown()} (pass {pass.name} at {pass.time()})\n"
+  [_, .., (pass, candidate)] = track.points else return ""
+  "  last seen at {candidate.shown()} (pass {pass.name} at {pass.time()})\n"
 }
 
 fn plain_drift(track: PlainTrack) -> Text {
@@ -106,8 +111,8 @@ type DrawnPasses = List<Drawn> where it.size <= 8
 type Slow = Int where 0 <= it <= 20
 
 fn Drawn.pass(self) -> PlainPass {
-  one = Spot { place: @place, radius: @width * @width * 3000 }
-  other = Spot { place: @mirror else 900, radius: 4000 }
+  one = PlainCandidate { place: @place, radius: @width * @width * 3000 }
+  other = PlainCandidate { place: @mirror else 900, radius: 4000 }
   (a, b) = if @is_first { (one, other) } else { (other, one) }
   PlainPass { name: "P{@number}", hour: @hour, a, b }
 }
@@ -117,8 +122,8 @@ type Event = pass | close | reopen
 test "a history has just what was recorded, in order" (events: List<(Event, Hour)>) {
   var stored = Alerts.new(), expected = List<Text>(), is_open = true
   for number, (event, hour) in [(Event.pass, Hour(0))] + events {
-    spot = Spot { place: 0, radius: 5000 }
-    pass = PlainPass { name: "P{number}", hour, a: spot, b: spot }
+    candidate = PlainCandidate { place: 0, radius: 5000 }
+    pass = PlainPass { name: "P{number}", hour, a: candidate, b: candidate }
     (planned, entry) = match event {
       :pass if is_open => (stored.plan_pass(pass.real()), "pass {pass.name}")
       :pass => continue  // It would open another alert.
@@ -142,12 +147,17 @@ test "a summary and a track match a plain model" (
   knots: Slow,
 ) {
   // P1 and P3 settle the alert, at either one's candidate. P2 agrees with neither.
-  earlier = Spot { place: 0, radius: if is_earlier_finer { 2000 } else { 5000 } }
-  settling = Spot { place: 0, radius: 5000 }
-  far = [300, 400, 500].map(place => Spot { place, radius: 5000 })
+  earlier = PlainCandidate { place: 0, radius: if is_earlier_finer { 2000 } else { 5000 } }
+  settling = PlainCandidate { place: 0, radius: 5000 }
+  far = [300, 400, 500].map(place => PlainCandidate { place, radius: 5000 })
   var fed: List<PlainPass> = [
     PlainPass { name: "P1", hour: hours[0], a: earlier, b: far[0] },
-    PlainPass { name: "P2", hour: hours[1], a: Spot { place: 2, radius: 5000 }, b: far[1] },
+    PlainPass {
+      name: "P2",
+      hour: hours[1],
+      a: PlainCandidate { place: 2, radius: 5000 },
+      b: far[1],
+    },
     PlainPass { name: "P3", hour: hours[2], a: far[2], b: settling },
   ]
 
@@ -182,8 +192,12 @@ test "the order of feeding never hides a conflict" (
   strays: [Hour; 3],
   seed: u64,
 ) {
-  here = Spot { place: 0, radius: 5000 }
-  far = [100, 200, 300, 400, 500, 600, 700, 800].map(place => Spot { place, radius: 5000 })
+  here = PlainCandidate { place: 0, radius: 5000 }
+  far = [100, 200, 300, 400, 500, 600, 700, 800].map(place => PlainCandidate {
+    place,
+    radius: 5000,
+  })
+
   var fed = List<PlainPass>()
   for index, hour in hours {
     fed.push(PlainPass { name: "P{index + 1}", hour, a: here, b: far[index] })

@@ -42,6 +42,9 @@ pub fn recorded(beacon: Str, passes: [Str], alert: Int = 1) -> Text {
   passes.map(pass => "pass {pass} of beacon {beacon}: recorded in alert {alert}\n").join("")
 }
 
+// How an open alert's summary or history reads once it's closed.
+pub fn as_closed(shown: Str) -> Text { shown.replace("open", "closed") }
+
 // The summary of an open alert whose beacon has one other alert, with this number.
 pub fn with_see_also(summary: Str, closed: Int) -> Text {
   (heading, some(rest)) = summary.cut('\n') else panic("a summary has several lines")

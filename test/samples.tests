@@ -11,27 +11,27 @@ pub fn with_two_alerts(scene: fn()) {
   })
 }
 
-pub const ambiguous_1 = """
+pub const b1_ambiguous = """
   alert 1, beacon B1: open, ambiguous, 1 pass
     candidate 0.000000, 1.000000 within 5000 m (pass P1)
     candidate 0.000000, 10.000000 within 5000 m (pass P1)
 
   """
 
-pub const settled_1 = """
+pub const b1_settled = """
   alert 1, beacon B1: open, settled, 2 passes
     settled at 0.000000, 1.000000 within 5000 m (passes P1 and P2 agree)
 
   """
 
-pub const ambiguous_2 = """
+pub const b2_ambiguous = """
   alert 2, beacon B2: open, ambiguous, 1 pass
     candidate 0.000000, 30.000000 within 5000 m (pass P1)
     candidate 0.000000, 40.000000 within 5000 m (pass P1)
 
   """
 
-pub const ambiguous_3 = """
+pub const b3_ambiguous = """
   alert 3, beacon B3: open, ambiguous, 1 pass
     candidate 0.000000, 50.000000 within 5000 m (pass P2)
     candidate 0.000000, 60.000000 within 5000 m (pass P2)
@@ -83,7 +83,7 @@ pub fn early_file() -> Text {
     + line_of("E3", "P2", at(57, -9), at(50, -1), "10:00")
 }
 
-pub const early_1 = """
+pub const early_conflict_summary = """
   alert 1, beacon E1: open, settled, 3 passes
     settled at 57.000000, -9.000000 within 5000 m (passes P1 and P2 agree)
     warning: this position conflicts with 1 of 1 later pass
@@ -92,9 +92,13 @@ pub const early_1 = """
 
   """
 
-pub const early_2_and_3 = """
+pub const early_unwarned_summary = """
   alert 2, beacon E2: open, settled, 4 passes
     settled at 57.000000, -9.000000 within 5000 m (passes P1 and P2 agree)
+
+  """
+
+pub const early_moved_summary = """
   alert 3, beacon E3: open, settled, 3 passes
     settled at 57.000000, -9.000000 within 5000 m (passes P1 and P2 agree)
     warning: the beacon seems to have moved
@@ -175,7 +179,7 @@ pub const date_line_summary = """
 
   """
 
-pub const ambiguous_4 = """
+pub const lone_pass_summary = """
   alert 4, beacon A4: open, ambiguous, 1 pass
     candidate 10.000000, 10.000000 within 5000 m (pass P1)
     candidate 10.000000, 20.000000 within 5000 m (pass P1)
@@ -195,7 +199,7 @@ pub fn with_moving_beacons(scene: fn()) {
         + recorded("A4", ["P1"], 4)
         + lost_vessel_summary
         + date_line_summary
-        + ambiguous_4
+        + lone_pass_summary
     scene()
   })
 }
