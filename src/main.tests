@@ -6,7 +6,7 @@ import server/scenarios {
   read_file_bytes, run_command, set_disk_fault, start_command, wait, write_file,
 }
 import /test/helpers {
-  as_closed, at, history_by_hour, line, line_of, output_of, recorded, with_see_also,
+  as_closed, at, history_by_hour, line, line_of, output_of, recorded, set_up, with_see_also,
 }
 import /test/samples {
   b1_ambiguous, b1_settled, b2_ambiguous, b3_ambiguous, date_line_summary, early_conflict_summary,
@@ -29,7 +29,7 @@ pub fn with_tool(scene: fn()) {
 
 test "an ingest acknowledges each pass, and shows its alert" with scenarios {
   with_tool(() => {
-    expect run_command("ingest first").stdout
+    expect output_of("ingest first")
       == "pass P1 of beacon B1: recorded in alert 1\npass P1 of beacon B2: recorded in alert 2\n"
         + b1_ambiguous
         + b2_ambiguous
@@ -45,16 +45,16 @@ test "the README's example prints what it says" with scenarios {
   with_tool(() => {
     write_file("first", first_example)
     write_file("second", second_example)
-    _ = run_command("ingest first")
-    expect run_command("ambiguous").stdout == """
+    set_up("ingest first")
+    expect output_of("ambiguous") == """
       alert 1, beacon ADCD0228C500401: open, ambiguous, 1 pass
         candidate 57.512000, -9.204000 within 5000 m (pass S11-48213)
         candidate 58.930000, 3.871000 within 5000 m (pass S11-48213)
 
       """
 
-    _ = run_command("ingest second")
-    expect run_command("open").stdout == """
+    set_up("ingest second")
+    expect output_of("open") == """
       alert 1, beacon ADCD0228C500401: open, settled, 2 passes
         settled at 57.538000, -9.161000 within 4000 m (passes S11-48213 and S13-30977 agree)
 
@@ -76,9 +76,9 @@ test "positions south and west keep their signs, even within a degree of zero" w
 
       """
 
-    expect run_command("ingest south").stdout.ends_with(summary)
-    expect run_command("open").stdout == summary
-    expect run_command("history 1").stdout == """
+    expect output_of("ingest south").ends_with(summary)
+    expect output_of("open") == summary
+    expect output_of("history 1") == """
       alert 1, beacon B1: open, settled, 2 passes
         pass P1 at 2027-01-07T09:15:00.000Z
           candidate -7.250000, 12.000000 within 6000 m
@@ -90,7 +90,7 @@ test "positions south and west keep their signs, even within a degree of zero" w
 
       """
 
-    expect run_command("close 1").stdout == as_closed(summary)
+    expect output_of("close 1") == as_closed(summary)
   })
 }
 
@@ -147,7 +147,7 @@ test "a bad line or a missing file doesn't hold up the other passes" with scenar
 
 test "the open alerts and the ambiguous ones are listed" with scenarios {
   with_two_alerts(() => {
-    _ = run_command("ingest second")
+    set_up("ingest second")
     expect run_command("open") == CommandResult { stdout: b1_settled + b2_ambiguous + b3_ambiguous }
     expect run_command("ambiguous") == CommandResult { stdout: b2_ambiguous + b3_ambiguous }
   })
@@ -156,23 +156,23 @@ test "the open alerts and the ambiguous ones are listed" with scenarios {
 test "a closed alert leaves the lists, and only a new pass opens another" with scenarios {
   with_two_alerts(() => {
     expect run_command("close 1") == CommandResult { stdout: as_closed(b1_ambiguous) }
-    expect run_command("open").stdout == b2_ambiguous
-    expect run_command("ambiguous").stdout == b2_ambiguous
+    expect output_of("open") == b2_ambiguous
+    expect output_of("ambiguous") == b2_ambiguous
 
-    _ = run_command("close 2")
-    expect run_command("ingest first").stdout.contains("B1: already in alert 1")
+    set_up("close 2")
+    expect output_of("ingest first").contains("B1: already in alert 1")
     expect run_command("open") == CommandResult { stdout: "no open alerts\n" }
     expect run_command("ambiguous") == CommandResult { stdout: "no ambiguous alerts\n" }
-    expect run_command("ingest second").stdout.contains("alert 3, beacon B1: open, ambiguous")
+    expect output_of("ingest second").contains("alert 3, beacon B1: open, ambiguous")
   })
 }
 
 test "a history has each pass, the settlement and the first closure" with scenarios {
   with_two_alerts(() => {
     write_file("third", line("B1", "P3", 1, -30))
-    _ = run_command("ingest second third")
-    closed = run_command("close 1")
-    history = run_command("history 1").stdout
+    set_up("ingest second third")
+    closed = output_of("close 1")
+    history = output_of("history 1")
     expect history.starts_with("""
       alert 1, beacon B1: closed, settled, 3 passes
         pass P1 at 2027-01-07T09:15:00.000Z
@@ -189,8 +189,8 @@ test "a history has each pass, the settlement and the first closure" with scenar
       """)
 
     wait(1h)
-    expect run_command("close 1") == closed
-    expect run_command("history 1").stdout == history
+    expect run_command("close 1") == CommandResult { stdout: closed }
+    expect output_of("history 1") == history
   })
 }
 
@@ -208,7 +208,7 @@ test "an alert that settled at a mirror warns of the passes that say so" with sc
     expect run_command("history 1") == CommandResult { stdout: mirror_history }
     expect run_command("ambiguous") == CommandResult { stdout: "no ambiguous alerts\n" }
     expect run_command("close 1") == CommandResult { stdout: as_closed(mirror_summary) }
-    expect run_command("history 1").stdout.starts_with(as_closed(mirror_history))
+    expect output_of("history 1").starts_with(as_closed(mirror_history))
   })
 }
 
@@ -413,7 +413,7 @@ test "one conflict that isn't a point of the track brings back the full warning"
 test "a track lists each pass that was taken and the drift, even once it's closed" with scenarios {
   with_moving_beacons(() => {
     expect run_command("track 1") == CommandResult { stdout: raft_summary + raft_track }
-    _ = run_command("close 1")
+    set_up("close 1")
     expect output_of("track 1") == as_closed(raft_summary) + raft_track
   })
 }
@@ -434,7 +434,7 @@ test "a track whose ends agree shows no drift" with scenarios {
 
 test "a track with one point shows no drift" with scenarios {
   with_two_alerts(() => {
-    _ = run_command("ingest second")
+    set_up("ingest second")
     expect output_of("track 1") == b1_settled + """
       track at up to 10 kn
         pass P2 at 2027-01-07T09:15:00.000Z: 0.000000, 1.000000 within 5000 m
@@ -485,7 +485,7 @@ test "a speed is a whole number from 0 to 999" with scenarios {
 test "an ambiguous alert keeps its speed for when it settles" with scenarios {
   with_two_alerts(() => {
     expect run_command("speed 1 35") == CommandResult { stdout: b1_ambiguous }
-    _ = run_command("ingest second")
+    set_up("ingest second")
     expect output_of("track 1").starts_with("{b1_settled}track at up to 35 kn\n")
   })
 }
@@ -493,14 +493,14 @@ test "an ambiguous alert keeps its speed for when it settles" with scenarios {
 test "a closed alert keeps its speed, and the beacon's next alert starts at 10 knots"
     with scenarios {
   with_moving_beacons(() => {
-    _ = output_of("speed 2 20")
-    _ = output_of("close 2")
+    set_up("speed 2 20")
+    set_up("close 2")
     expect run_command("speed 2 30")
       == CommandResult { exit_code: 1, stderr: "beacons: alert 2 is closed\n" }
     expect output_of("track 2").contains("track at up to 20 kn\n")
 
     write_file("again", line("V2", "P5", 1, 10) + line("V2", "P6", 1, 20))
-    _ = output_of("ingest again")
+    set_up("ingest again")
     expect output_of("track 5").contains("track at up to 10 kn\n")
   })
 }
@@ -567,9 +567,9 @@ test "a reopened alert is as it was, is listed again and takes new passes" with 
 
 test "a reopened alert keeps its speed and track, and can be given another" with scenarios {
   with_moving_beacons(() => {
-    _ = output_of("speed 2 20")
+    set_up("speed 2 20")
     track = output_of("track 2")
-    _ = output_of("close 2")
+    set_up("close 2")
     expect output_of("reopen 2") == followed_vessel_summary
     expect output_of("track 2") == track
     expect output_of("speed 2 10") == lost_vessel_summary
@@ -586,7 +586,7 @@ fn written_log() -> List<u8> {
 test "reopening an open alert succeeds, and records nothing" with scenarios {
   with_two_alerts(() => {
     if each(true, false) {
-      for command in ["close 1", "reopen 1"] { _ = output_of(command) }
+      for command in ["close 1", "reopen 1"] { set_up(command) }
     }
 
     log = written_log()
@@ -597,8 +597,8 @@ test "reopening an open alert succeeds, and records nothing" with scenarios {
 
 test "an alert isn't reopened until its beacon's other alert is closed" with scenarios {
   with_two_alerts(() => {
-    _ = output_of("close 1")
-    _ = output_of("ingest second")
+    set_up("close 1")
+    set_up("ingest second")
     log = written_log()
     expect run_command("reopen 1") == CommandResult {
       exit_code: 1,
@@ -607,7 +607,7 @@ test "an alert isn't reopened until its beacon's other alert is closed" with sce
 
     expect written_log() == log
 
-    _ = output_of("close 3")
+    set_up("close 3")
     expect output_of("reopen 1") == with_see_also(b1_ambiguous, 3)
     expect run_command("reopen 3") == CommandResult {
       exit_code: 1,
@@ -624,7 +624,7 @@ test "an open alert names its beacon's other alerts, and a closed one doesn't" w
   with_tool(() => {
     write_file("early", early_file())
     write_file("late", line_of("E1", "P0", at(57, -9), at(59, 4), "08:00"))
-    for command in ["ingest early", "close 1"] { _ = output_of(command) }
+    for command in ["ingest early", "close 1"] { set_up(command) }
     candidates = """
         candidate 57.000000, -9.000000 within 5000 m (pass P0)
         candidate 59.000000, 4.000000 within 5000 m (pass P0)
@@ -711,13 +711,13 @@ test "a history has every closure and reopening among the passes, as recorded" w
   with_two_alerts(() => {
     write_file("third", line("B1", "P3", 5, -30))
     for command in ["close 1", "close 1", "reopen 1", "reopen 1", "ingest second", "close 1"] {
-      _ = output_of(command)
+      set_up(command)
       wait(1h)
     }
 
     move_clock(-10h)
     for command in ["reopen 1", "close 1", "reopen 1", "ingest third", "close 1"] {
-      _ = output_of(command)
+      set_up(command)
       wait(1h)
     }
 
@@ -782,8 +782,8 @@ test "an ingest in the wrong folder doesn't leave what looks like a quiet day" w
 
 test "--data chooses the folder" with scenarios {
   with_two_alerts(() => {
-    expect run_command("--data north/alerts ingest second").stdout.contains("B1: open, ambiguous")
-    expect run_command("ingest second").stdout.contains("B1: open, settled")
+    expect output_of("--data north/alerts ingest second").contains("B1: open, ambiguous")
+    expect output_of("ingest second").contains("B1: open, settled")
   })
 }
 
@@ -791,7 +791,7 @@ test "a wrong command line exits with 2" with scenarios {
   with_tool(() => {
     expect run_command(each("", "ingest", "settle 1", "close 0", "history B1")).exit_code == 2
     expect run_command(each("reopen", "reopen 0", "reopen B1", "reopen 1 2")).exit_code == 2
-    expect run_command("--help").stdout.contains("usage")
+    expect output_of("--help").contains("usage")
   })
 }
 
@@ -824,7 +824,7 @@ test "whatever fails, an alert is closed or left as it was" with scenarios {
 
 test "whatever fails, an alert is reopened or left as it was" with scenarios {
   with_two_alerts(() => {
-    _ = output_of("close 1")
+    set_up("close 1")
     check_all_or_nothing("reopen 1", reads: ["open"])
   })
 }
@@ -852,7 +852,7 @@ test "a speed that any command has shown survives a power cut" with scenarios {
 
 test "an acknowledged reopening survives a power cut, and is recorded once" with scenarios {
   with_two_alerts(() => {
-    _ = output_of("close 1")
+    set_up("close 1")
     first_answer = simulate(() => run_command("reopen 1"))
     next_answer = if each(true, false) { run_command("reopen 1").stdout } else { "" }
     power_loss()
@@ -870,13 +870,11 @@ test "whatever fails in the very first ingest, running it again finishes it" wit
   with_tool(() => {
     printed = simulate(() => run_command("ingest first")).stdout
     power_loss()
-    if not printed.is_empty() {
-      expect run_command("open").stdout == b1_ambiguous + b2_ambiguous
-    }
+    if not printed.is_empty() { expect output_of("open") == b1_ambiguous + b2_ambiguous }
 
-    expect run_command("ingest first").exit_code == 0
+    set_up("ingest first")
     power_loss()
-    expect run_command("open").stdout == b1_ambiguous + b2_ambiguous
+    expect output_of("open") == b1_ambiguous + b2_ambiguous
   })
 }
 
@@ -887,7 +885,7 @@ test "an alert that any command printed as settled comes back settled" with scen
     next_answer = run_command(each("open", "history 1", "ingest first"))
     power_loss()
     was_settled = (first_answer.stdout + next_answer.stdout).contains("settled at")
-    expect run_command("open").stdout
+    expect output_of("open")
       == if was_settled {
         b1_settled + b2_ambiguous + b3_ambiguous
       } else {
@@ -902,7 +900,7 @@ test "with no space left, a pass isn't acknowledged and the alerts can be read" 
     main_host().edit_disk((edit disk) => disk.free_bytes = 0)
     refused = run_command("ingest many")
     expect refused.exit_code == 3 and refused.stdout.is_empty()
-    expect run_command("open").stdout == b1_ambiguous + b2_ambiguous
+    expect output_of("open") == b1_ambiguous + b2_ambiguous
   })
 }
 
@@ -916,7 +914,7 @@ test "while the disk refuses every write, nothing is acknowledged" with scenario
     }
 
     set_disk_fault(:ok)
-    expect run_command("open").stdout == b1_ambiguous + b2_ambiguous
+    expect output_of("open") == b1_ambiguous + b2_ambiguous
   })
 }
 
@@ -934,9 +932,7 @@ test "on a full disk after a crash, nothing is printed that might not last" with
 
 test "damage after a crash drops no pass that was then acknowledged" with scenarios {
   with_two_alerts(() => {
-    if simulate(() => run_command("ingest second")).exit_code != 0 {
-      _ = output_of("ingest second")
-    }
+    if simulate(() => run_command("ingest second")).exit_code != 0 { set_up("ingest second") }
 
     power_loss()
     for file in ["data/alerts.0", "data/alerts.1"] {
@@ -950,7 +946,7 @@ test "damage after a crash drops no pass that was then acknowledged" with scenar
 
 test "damage to an acknowledged pass is reported" with scenarios {
   with_two_alerts(() => {
-    _ = run_command("ingest second")
+    set_up("ingest second")
     var log = read_file_bytes("data/alerts.0") else panic("the log is there")
     index = log.find_bytes(each("B2", "B3")) else panic("the log names each beacon")
     log[index] = 'C'
@@ -965,7 +961,7 @@ test "damage to an acknowledged pass is reported" with scenarios {
 fn ingest_one_by_one(count: Int) {
   for number in 1..=count {
     write_file("next", line_of("B{number}", "P1", at(57, -9), at(57, -1), "09:00"))
-    _ = output_of("ingest next")
+    set_up("ingest next")
   }
 }
 
@@ -1020,7 +1016,7 @@ test "a store that an earlier version wrote comes back as it was" with scenarios
         """,
     }
 
-    expect run_command("history 3").stdout == """
+    expect output_of("history 3") == """
       alert 3, beacon B3: closed, ambiguous, 1 pass
         pass P1 at 2027-01-07T09:15:00.000Z
           candidate -33.900000, 151.200000 within 5000 m
@@ -1068,7 +1064,7 @@ test "an alert that an earlier version recorded gets its track" with scenarios {
     for (name, contents) in old_raft_store { write_file("data/{name}", contents) }
     expect run_command("open") == CommandResult { stdout: raft_summary }
     expect run_command("track 1") == CommandResult { stdout: raft_summary + raft_track }
-    _ = output_of("speed 1 3")
+    set_up("speed 1 3")
     expect output_of("track 1").contains("track at up to 3 kn\n")
   })
 }
@@ -1112,7 +1108,7 @@ test "a speed and another command at once act as if one ran after the other" wit
 // Alerts 1 and 3 are both B1's, and the pass in `third` would open another.
 test "a reopening and another command at once act as if one ran after the other" with scenarios {
   with_two_alerts(() => {
-    for command in ["close 1", "ingest second", "close 3"] { _ = output_of(command) }
+    for command in ["close 1", "ingest second", "close 3"] { set_up(command) }
     write_file("third", line("B1", "P3", 1, 30))
     other = each("reopen 1", "reopen 3", "close 1", "ingest third")
     check_concurrent("reopen 1", other, reads: ["open"])
@@ -1147,6 +1143,6 @@ test "a pass stays recorded if nobody reads its acknowledgment" with scenarios {
     process = start_command("ingest second")
     process.close_output()
     expect process.wait_for_exit(1m) == 3
-    expect run_command("open").stdout.starts_with(b1_settled)
+    expect output_of("open").starts_with(b1_settled)
   })
 }

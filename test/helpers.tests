@@ -26,6 +26,9 @@ pub fn output_of(command: Str) -> Text {
   answer.stdout
 }
 
+// Runs a command that only sets the scene. It has to succeed too.
+pub fn set_up(command: Str) { _ = output_of(command) }
+
 // The history of an alert, with the clock's times cut off after the hour.
 pub fn history_by_hour(id: Int) -> Text {
   var text = ""

@@ -1,12 +1,12 @@
 // The beacons that several files of tests use, and what the commands print about them.
-import server/scenarios { run_command, write_file }
+import server/scenarios { write_file }
 import /src/main { with_tool }
-import ./helpers { at, line_of, output_of, recorded }
+import ./helpers { at, line_of, output_of, recorded, set_up }
 
 // Runs the scene after `first` has been ingested.
 pub fn with_two_alerts(scene: fn()) {
   with_tool(() => {
-    expect run_command("ingest first").exit_code == 0
+    set_up("ingest first")
     scene()
   })
 }
