@@ -257,5 +257,5 @@ has fewer records than the tally. It's proved that it accepts all other records.
 ## Layout
 
 src/geometry has distances, src/alerts the rules, and src/store the log and its tally. The files
-directly in src/ are the command. src/alerts/model.stet says what each change means, for the proofs. The
-src/old_* folders are stores that earlier versions wrote, for the tests.
+directly in src/ are the command. src/alerts/model.stet says what each change means, for the proofs.
+test/ has tests of the whole command, with stores that earlier versions wrote in test/old_stores.

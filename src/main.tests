@@ -1,11 +1,9 @@
-// These tests run the real main on a simulated machine.
+// These tests run the real main on a simulated machine. They cover the everyday commands and the
+// exit codes, and test/ has a file for each other topic.
 import system { FakeDisk, FakeEnv, FakeStdout }
-import server/scenarios { CommandResult, main_host, run_command, start_command, wait, write_file }
-import /test/helpers { as_closed, at, line, line_of, output_of, recorded, set_up, with_see_also }
-import /test/samples {
-  b1_ambiguous, b1_settled, b2_ambiguous, b3_ambiguous, early_conflict_summary, early_moved_summary,
-  early_unwarned_summary, mirror_history, mirror_summary, raft_summary, raft_track, with_two_alerts,
-}
+import server/scenarios { CommandResult, run_command, start_command, wait, write_file }
+import /test/helpers { as_closed, at, line, line_of, output_of, recorded, set_up }
+import /test/samples { b1_ambiguous, b1_settled, b2_ambiguous, b3_ambiguous, with_two_alerts }
 
 const first_example: [u8] = embed "../examples/first.jsonl"
 const second_example: [u8] = embed "../examples/second.jsonl"
@@ -250,92 +248,6 @@ test "a pass is synced to the log before its alert is printed"
       not written.contains("PASS-1") or Disk.sync returned :done
     }
   }
-}
-
-// The first version wrote this store, so don't make it again. Today's rule would break alert 1's
-// tie the other way. Alert 2's candidates agree by 3 cm, so a distance that grew would refuse the
-// log.
-const old_store = embed "old_store/"
-
-test "a store that an earlier version wrote comes back as it was" with scenarios {
-  with_tool(() => {
-    for (name, contents) in old_store { write_file("data/{name}", contents) }
-    expect run_command("open") == CommandResult {
-      stdout: """
-        alert 1, beacon B1: open, settled, 2 passes
-          settled at 57.000000, -9.000000 within 20000 m (passes P1 and P2 agree)
-        alert 2, beacon B2: open, settled, 2 passes
-          settled at 60.000000, 0.010000 within 256 m (passes P1 and P2 agree)
-
-        """,
-    }
-
-    expect output_of("history 3") == """
-      alert 3, beacon B3: closed, ambiguous, 1 pass
-        pass P1 at 2027-01-07T09:15:00.000Z
-          candidate -33.900000, 151.200000 within 5000 m
-          candidate -35.000000, 160.000000 within 5000 m
-        closed at 2027-01-07T11:37:06.461246Z
-
-      """
-  })
-}
-
-test "a store that an earlier version wrote can be read with no room for a tally" with scenarios {
-  with_tool(() => {
-    for (name, contents) in old_store { write_file("data/{name}", contents) }
-    main_host().edit_disk((edit disk) => disk.free_bytes = 0)
-    expect output_of("open").count(": open, settled") == 2
-  })
-}
-
-test "an alert that an earlier version closed can be reopened" with scenarios {
-  with_tool(() => {
-    for (name, contents) in old_store { write_file("data/{name}", contents) }
-    closed = output_of("history 3")
-    expect output_of("reopen 3") == output_of("ambiguous")
-    expect output_of("history 3")
-      .starts_with(closed.replace(": closed", ": open") + "  reopened at 2027-03-01T09:00:")
-  })
-}
-
-// A version that had no warnings wrote this store, so don't make it again.
-const old_conflict_store = embed "old_conflict_store/"
-
-test "an alert that an earlier version recorded gets its warning" with scenarios {
-  with_tool(() => {
-    for (name, contents) in old_conflict_store { write_file("data/{name}", contents) }
-    expect run_command("open") == CommandResult { stdout: mirror_summary }
-    expect run_command("history 1") == CommandResult { stdout: mirror_history }
-  })
-}
-
-// A version that had no tracks wrote this store, so don't make it again.
-const old_raft_store = embed "old_raft_store/"
-
-test "an alert that an earlier version recorded gets its track" with scenarios {
-  with_tool(() => {
-    for (name, contents) in old_raft_store { write_file("data/{name}", contents) }
-    expect run_command("open") == CommandResult { stdout: raft_summary }
-    expect run_command("track 1") == CommandResult { stdout: raft_summary + raft_track }
-    set_up("speed 1 3")
-    expect output_of("track 1").contains("track at up to 3 kn\n")
-  })
-}
-
-// A version that had no tally, no "see also" and no warning for a pass that's fed early wrote this
-// store, so don't make it again.
-const old_reopened_store = embed "old_reopened_store/"
-
-test "alerts that an earlier version recorded get the newer warnings and lines" with scenarios {
-  with_tool(() => {
-    for (name, contents) in old_reopened_store { write_file("data/{name}", contents) }
-    expect run_command("open") == CommandResult {
-      stdout: with_see_also(early_conflict_summary, 4)
-        + early_unwarned_summary
-        + early_moved_summary,
-    }
-  })
 }
 
 test "a pass stays recorded if nobody reads its acknowledgment" with scenarios {
