@@ -1,4 +1,5 @@
 // Reopening an alert, and what the commands say about its closures and its beacon's other alerts.
+import store { without_padding }
 import server/scenarios {
   CommandResult, move_clock, power_loss, read_file_bytes, run_command, wait, write_file,
 }
@@ -85,8 +86,9 @@ test "a reopened alert keeps its speed and track, and can be given another" with
 // Leaves out the zeros that pad the log, since even a listing may cut those short.
 fn written_log() -> List<u8> {
   log = read_file_bytes("data/alerts.0") else panic("the log is there")
-  last = log.find_last_where(byte => byte != 0) else panic("the log has a record")
-  copy log[..last + 1]
+  written = without_padding(log)
+  expect not written.is_empty()
+  copy written
 }
 
 test "reopening an open alert succeeds, and records nothing" with scenarios {

@@ -1,8 +1,8 @@
 import error
-import geometry { Candidate, Degrees, Point }
+import geometry { Degrees }
 import sim
 import system { FakeDisk }
-import alerts/passes { PassId }
+import alerts/samples { pass, spot }
 
 with Fs, Disk, FileInfo, FileControl = FakeDisk.new()
 
@@ -11,13 +11,9 @@ type Several = Int where 1 <= it <= 4
 // Passes with the same `place` agree there, and their mirrors agree with no other pass's.
 data Sample { beacon: Bool, name: Several, place: Bool }
 
-fn spot(longitude: Int) -> Candidate {
-  Candidate { center: Point { latitude: 0, longitude: Degrees(longitude) }, radius: 5000 }
-}
-
 fn Sample.pass(self) -> Pass {
-  id = PassId { beacon: if @beacon { "B1" } else { "B2" }, name: "P{@name}" }
-  Pass { id, time: Moment.epoch(), a: spot(if @place { 0 } else { -1 }), b: spot(@name) }
+  beacon = if @beacon { "B1" } else { "B2" }
+  pass("P{@name}", spot(if @place { 0 } else { -1 }), spot(Degrees(@name)), beacon)
 }
 
 fn sample(name: Several) -> Pass { Sample { beacon: true, name, place: true }.pass() }
@@ -25,26 +21,28 @@ fn sample(name: Several) -> Pass { Sample { beacon: true, name, place: true }.pa
 type Step = ingest(List<Sample>) | close(Several) | set_speed(Several, Knots) | reopen(Several)
 type Steps = List<Step> where it.size <= 12
 
+fn Step.run(self) -> Alerts {
+  match self {
+    :ingest(samples) => ingest("data", samples.map(sample => sample.pass())).0
+    :close(id) => close("data", id)
+    :reopen(id) => reopen("data", id)
+    :set_speed(id, knots) => set_speed("data", id, knots)
+  }
+}
+
+// Returns a file of the log without the zeros that pad it.
+pub fn without_padding(file: [u8]) -> [u8] {
+  last = file.find_last_where(byte => byte != 0) else return []
+  file[..last + 1]
+}
+
 test "after a power cut, the alerts are as they were last returned" (steps: Steps, loss: u8) {
   var expected = ingest("data", []).0
   for step in steps {
-    match step {
-      :ingest(samples) => expected = ingest("data", samples.map(sample => sample.pass())).0
-      :close(id) => if expected.all.is_empty() {
-        expect close("data", id) fails Problem.no_store
-      } else {
-        expected = close("data", id)
-      }
-      :reopen(id) => if expected.all.is_empty() {
-        expect reopen("data", id) fails Problem.no_store
-      } else {
-        expected = reopen("data", id)
-      }
-      :set_speed(id, knots) => if expected.all.is_empty() {
-        expect set_speed("data", id, knots) fails Problem.no_store
-      } else {
-        expected = set_speed("data", id, knots)
-      }
+    if expected.all.is_empty() and step is not :ingest(_) {
+      expect step.run() fails Problem.no_store
+    } else {
+      expected = step.run()
     }
 
     Disk.restart(Int(loss))
@@ -122,18 +120,7 @@ test "a record that's unreadable or breaks a rule is reported, and not skipped" 
 // A name of this many letters moves the log's end to any place in a disk sector.
 type Padding = Int where 1 <= it <= 512
 
-fn padded(padding: Padding) -> Pass {
-  Pass { ..sample(1), id: PassId { beacon: "B0", name: "P".repeat(padding) } }
-}
-
-fn Step.run(self) -> Alerts {
-  match self {
-    :ingest(samples) => ingest("data", samples.map(sample => sample.pass())).0
-    :close(id) => close("data", id)
-    :reopen(id) => reopen("data", id)
-    :set_speed(id, knots) => set_speed("data", id, knots)
-  }
-}
+fn padded(padding: Padding) -> Pass { pass("P".repeat(padding), spot(0), spot(1), beacon: "B0") }
 
 // Returns none if the store is refused as damaged.
 fn unless_damaged(command: fn() -> Alerts fails Problem | error.Error | io.Error) -> Alerts? {
@@ -159,10 +146,10 @@ test "damage to the newest change never drops it, wherever the log ends" {
   expected = each(Step.close(1), Step.ingest([Sample { beacon: true, name: 1, place: true }])).run()
   if each(true, false) { Disk.restart(0) }
 
-  // The log is the longer file, and its last 30 bytes reach back into the newest record.
+  // The log is the longer file, and its last 31 bytes reach back into the newest record.
   file = ["data/alerts.0", "data/alerts.1"].max_by(name => Fs.files[name].size) else panic("two")
-  end = Fs.files[file].find_last_where(byte => byte != 0) else panic("the log has a record")
-  expect_no_loss(expected, file, end - 30, ~Fs.files[file][end - 30])
+  at = without_padding(Fs.files[file]).size - 31
+  expect_no_loss(expected, file, at, ~Fs.files[file][at])
 }
 
 test "no damaged byte in any file drops an acknowledged change" (
@@ -177,8 +164,8 @@ test "no damaged byte in any file drops an acknowledged change" (
 
   files = Fs.files.keys().filter(file => not Fs.files[file].is_empty())
   file = sim.one_of(files)
-  end = Fs.files[file].find_last_where(old_byte => old_byte != 0) else 0
-  expect_no_loss(expected, file, end - Sim.below(min(end + 1, sim.one_of([100, 10_000]))), byte)
+  size = max(without_padding(Fs.files[file]).size, 1)
+  expect_no_loss(expected, file, size - 1 - Sim.below(min(size, sim.one_of([100, 10_000]))), byte)
 }
 
 test "a log that's cut short is refused, wherever the cut is" {
@@ -217,7 +204,7 @@ test "once a change has finished, reading the alerts changes nothing on the disk
 test "the alerts can be read after a full disk refuses a change, wherever the log ends" {
   expected = ingest("data", [padded(each(1..=512))]).0
   if each(true, false) { Fs.free_bytes = 0 } else { Fs.fullness = :full }
-  long = Pass { ..sample(1), id: PassId { beacon: "B9", name: "P".repeat(5000) } }
+  long = pass("P".repeat(5000), spot(0), spot(1), beacon: "B9")
   expect ingest("data", [long]) fails _
   for _ in 0..2 { expect load("data").all == expected.all }
 }
