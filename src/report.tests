@@ -1,5 +1,5 @@
 // Compares summaries and tracks with a plain model, which shares no code with them.
-import alerts { Alerts }
+import alerts { Alerts, close, feed, reopen, set_speed }
 import geometry { Degrees, Point }
 import random
 import alerts/passes { PassId }
@@ -124,14 +124,19 @@ test "a history has just what was recorded, in order" (events: List<(Event, Hour
   for number, (event, hour) in [(Event.pass, Hour(0))] + events {
     candidate = PlainCandidate { place: 0, radius: 5000 }
     pass = PlainPass { name: "P{number}", hour, a: candidate, b: candidate }
-    (planned, entry) = match event {
-      :pass if is_open => (stored.plan_pass(pass.real()), "pass {pass.name}")
+    match event {
+      :pass if is_open => feed(edit stored, pass.real())
       :pass => continue  // It would open another alert.
-      :close => (stored.plan_closure(1, pass.time()), "closed")
-      :reopen => (stored.plan_reopening(1, pass.time()), "reopened")
+      :close => close(edit stored, 1, pass.time())
+      :reopen => reopen(edit stored, 1, pass.time())
     }
 
-    if planned is some(change) { stored.apply(change) }
+    entry = match event {
+      :pass => "pass {pass.name}"
+      :close => "closed"
+      :reopen => "reopened"
+    }
+
     if is_open != (event is :reopen) { expected.push("  {entry} at {pass.time()}") }
     is_open = event is not :close
   }
@@ -166,11 +171,8 @@ test "a summary and a track match a plain model" (
   }
 
   var stored = Alerts.new()
-  for pass in fed {
-    if stored.plan_pass(pass.real()) is some(change) { stored.apply(change) }
-  }
-
-  if stored.plan_speed(1, knots) is some(change) { stored.apply(change) }
+  for pass in fed { feed(edit stored, pass.real()) }
+  set_speed(edit stored, 1, knots)
 
   (first, position) = if is_earlier_finer { (fed[0], earlier) } else { (fed[2], settling) }
   plain = plain_track(first, position, fed, knots)
@@ -209,9 +211,7 @@ test "the order of feeding never hides a conflict" (
 
   var order = random.new(seed), stored = Alerts.new()
   order.shuffle(edit fed)
-  for pass in fed {
-    if stored.plan_pass(pass.real()) is some(change) { stored.apply(change) }
-  }
+  for pass in fed { feed(edit stored, pass.real()) }
 
   last = fed.last_where(pass => pass.hour >= 10) else panic("there are strays")
   expect summary(stored.all[0], stored).contains(

@@ -2,25 +2,30 @@ import geometry { Candidate, Degrees }
 import ./samples { pass, pass_after, spot }
 import ./settling { Fix }
 
-fn Alerts.feed(edit self, fed: Pass) {
-  if @plan_pass(fed) is some(change) { @apply(change) }
+// Each of these plans a change as a command would, and applies it if there is one.
+pub fn feed(edit alerts: Alerts, fed: Pass) {
+  if alerts.plan_pass(fed) is some(change) { alerts.apply(change) }
 }
 
-fn Alerts.close(edit self, id: AlertId, now: Moment = Moment.epoch()) {
-  if @plan_closure(id, now) is some(change) { @apply(change) }
+pub fn close(edit alerts: Alerts, id: AlertId, now: Moment = Moment.epoch()) {
+  if alerts.plan_closure(id, now) is some(change) { alerts.apply(change) }
 }
 
-fn Alerts.reopen(edit self, id: AlertId, now: Moment = Moment.epoch()) {
-  if @plan_reopening(id, now) is some(change) { @apply(change) }
+pub fn reopen(edit alerts: Alerts, id: AlertId, now: Moment = Moment.epoch()) {
+  if alerts.plan_reopening(id, now) is some(change) { alerts.apply(change) }
+}
+
+pub fn set_speed(edit alerts: Alerts, id: AlertId, top_speed: Knots) {
+  if alerts.plan_speed(id, top_speed) is some(change) { alerts.apply(change) }
 }
 
 fn Alert.position(self) -> Candidate? { @settlement.map(settlement => settlement.position()) }
 
 test "passes are grouped by beacon" {
   var alerts = Alerts.new()
-  alerts.feed(pass("P1", spot(0), spot(10)))
-  alerts.feed(pass("P1", spot(0), spot(20), beacon: "B2"))
-  alerts.feed(pass("P2", spot(0), spot(30)))
+  feed(edit alerts, pass("P1", spot(0), spot(10)))
+  feed(edit alerts, pass("P1", spot(0), spot(20), beacon: "B2"))
+  feed(edit alerts, pass("P2", spot(0), spot(30)))
   expect alerts.all.map(alert => (alert.id, alert.passes.size, alert.position()))
     == [(1, 2, spot(0)), (2, 1, none)]
 }
@@ -28,7 +33,7 @@ test "passes are grouped by beacon" {
 test "a pass can't settle an alert against itself, even with other data" {
   var alerts = Alerts.new()
   first = pass("P1", spot(0), spot(10))
-  alerts.feed(first)
+  feed(edit alerts, first)
   expect alerts.plan_pass(first) is none
   expect alerts.plan_pass(pass("P1", spot(0), spot(20))) is none
   expect alerts.find_pass(first.id) == (1, first)
@@ -36,19 +41,19 @@ test "a pass can't settle an alert against itself, even with other data" {
 
 test "a settled position doesn't move" {
   var alerts = Alerts.new()
-  alerts.feed(pass("P1", spot(0), spot(10)))
-  alerts.feed(pass("P2", spot(0), spot(20)))
-  alerts.feed(pass("P3", spot(10, 1), spot(30)))
+  feed(edit alerts, pass("P1", spot(0), spot(10)))
+  feed(edit alerts, pass("P2", spot(0), spot(20)))
+  feed(edit alerts, pass("P3", spot(10, 1), spot(30)))
   expect alerts.all[0].passes.size == 3 and alerts.all[0].position() == spot(0)
 }
 
 test "a track starts when the pass that gave the position was observed" {
   (earlier_kilometers, source, elapsed) = each((u16(4), "P1", 1h), (u16(5), "P2", 2h))
   var alerts = Alerts.new()
-  alerts.feed(pass_after(1h, "P1", spot(0, earlier_kilometers), spot(10)))
+  feed(edit alerts, pass_after(1h, "P1", spot(0, earlier_kilometers), spot(10)))
   expect alerts.all[0].track() is none
 
-  alerts.feed(pass_after(2h, "P2", spot(0), spot(20)))
+  feed(edit alerts, pass_after(2h, "P2", spot(0), spot(20)))
   expect alerts.all[0].track()?.first == Sighting {
     pass: source,
     time: Moment.epoch() + elapsed,
@@ -58,12 +63,12 @@ test "a track starts when the pass that gave the position was observed" {
 
 test "after a closure, an old pass is still a repeat and a new one starts afresh" {
   var alerts = Alerts.new()
-  alerts.feed(pass("P1", spot(0), spot(10)))
-  alerts.close(1)
+  feed(edit alerts, pass("P1", spot(0), spot(10)))
+  close(edit alerts, 1)
   expect alerts.plan_closure(each(1, 2), Moment.epoch()) is none
   expect alerts.plan_pass(pass("P1", spot(0), spot(10))) is none
 
-  alerts.feed(pass("P2", spot(0), spot(20)))
+  feed(edit alerts, pass("P2", spot(0), spot(20)))
   expect alerts.all.map(alert => (alert.is_open(), alert.is_ambiguous()))
     == [(false, true), (true, true)]
 }
@@ -71,30 +76,30 @@ test "after a closure, an old pass is still a repeat and a new one starts afresh
 test "a reopened alert keeps its closure, and settles against the passes from before it" {
   (closed_at, reopened_at) = (Moment.epoch() + 1h, Moment.epoch() + 2h)
   var alerts = Alerts.new()
-  alerts.feed(pass("P1", spot(0), spot(10)))
-  alerts.close(1, closed_at)
-  alerts.reopen(1, reopened_at)
+  feed(edit alerts, pass("P1", spot(0), spot(10)))
+  close(edit alerts, 1, closed_at)
+  reopen(edit alerts, 1, reopened_at)
   expect alerts.plan_reopening(each(1, 2), reopened_at) is none
 
-  alerts.feed(pass("P2", spot(0), spot(20)))
+  feed(edit alerts, pass("P2", spot(0), spot(20)))
   expect alerts.all.map(alert => (alert.is_open(), alert.position())) == [(true, spot(0))]
   expect alerts.all[0].past_closures == [PastClosure { closed_at, reopened_at, pass_count: 1 }]
 }
 
 test "an alert is reopened only while its beacon has no other that's open" {
   var alerts = Alerts.new()
-  alerts.feed(pass("P1", spot(0), spot(10)))
-  alerts.close(1)
-  alerts.feed(pass("P2", spot(0), spot(20)))
+  feed(edit alerts, pass("P1", spot(0), spot(10)))
+  close(edit alerts, 1)
+  feed(edit alerts, pass("P2", spot(0), spot(20)))
   expect not alerts.allows(:reopen(1, Moment.epoch())) and alerts.open_alert_of("B1") == 2
 
-  alerts.close(2)
+  close(edit alerts, 2)
   expect alerts.open_alert_of("B1") is none
 
-  alerts.reopen(1)
+  reopen(edit alerts, 1)
   expect not alerts.allows(:reopen(2, Moment.epoch())) and alerts.open_alert_of("B1") == 1
 
-  alerts.feed(pass("P3", spot(0), spot(30)))
+  feed(edit alerts, pass("P3", spot(0), spot(30)))
   expect alerts.all.map(alert => alert.passes.size) == [2, 1]
 }
 
@@ -109,7 +114,7 @@ test "a change that would break a rule isn't allowed" {
 
   expect not alerts.allows(:add_pass(second, fair))
 
-  alerts.feed(first)
+  feed(edit alerts, first)
   expect alerts.allows(:add_pass(second, fair))
   expect not alerts.allows(:add_pass(first, none))
   expect not alerts.allows(:close(2, Moment.epoch()))
@@ -175,22 +180,22 @@ test "the alerts match a simple model" (steps: List<Step>) {
     now = Moment.epoch() + number * 1s
     match step {
       :feed(fed) => {
-        alerts.feed(fed.real())
+        feed(edit alerts, fed.real())
         feed_model(edit model, fed)
       }
       :close(id) => {
-        alerts.close(id, now)
+        close(edit alerts, id, now)
         if id <= model.size and model[id - 1].is_open {
           model[id - 1].is_open = false
           model[id - 1].times.push(now)
         }
       }
       :reopen(id) => {
-        alerts.reopen(id, now)
+        reopen(edit alerts, id, now)
         reopen_model(edit model, id, now)
       }
       :set_speed(id, knots) => {
-        if alerts.plan_speed(id, knots) is some(change) { alerts.apply(change) }
+        set_speed(edit alerts, id, knots)
         if id <= model.size and model[id - 1].is_open { model[id - 1].top_speed = knots }
       }
     }
