@@ -6,7 +6,7 @@ import server/scenarios {
 import /src/main { with_tool }
 import ./helpers { at, line, line_of, output_of, set_up }
 import ./samples {
-  b1_ambiguous, b1_settled, b2_ambiguous, b3_ambiguous, followed_vessel_summary,
+  b1_ambiguous, b1_settled, b2_ambiguous, b3_ambiguous, fleet_file, followed_vessel_summary,
   with_moving_beacons, with_two_alerts,
 }
 
@@ -25,14 +25,32 @@ test "whatever fails, an alert is reopened or left as it was" with scenarios {
   })
 }
 
-// This log has no end mark, so `speed` starts by copying it to its other file. After a crash it's
-// copied back, which leaves the same records in different bytes.
 test "whatever fails, a speed is set or left as it was" with scenarios {
-  with_moving_beacons(
-    () => check_all_or_nothing("speed 2 20", reads: ["track 2", "open"], ignored_files: [
+  with_tool(() => {
+    write_file("fleet", fleet_file())
+    set_up("ingest fleet")
+    check_all_or_nothing("speed 1 20", reads: ["track 1", "open"])
+  })
+}
+
+// Ingests one pass for each of the beacons B1, B2 and so on, with a command for each. The
+// fifth record ends just short of a disk sector's end, where the log doesn't mark its own. The next
+// change then starts by copying the log to its other file.
+fn ingest_one_by_one(count: Int) {
+  for number in 1..=count {
+    write_file("next", line_of("B{number}", "P1", at(57, -9), at(57, -1), "09:00"))
+    set_up("ingest next")
+  }
+}
+
+// After a crash the log is copied back, which leaves the same records in different bytes.
+test "whatever fails, a change that has to copy the log is made or left out" with scenarios {
+  with_tool(() => {
+    ingest_one_by_one(5)
+    check_all_or_nothing("close 1", reads: ["open"], ignored_files: [
       "data/alerts.0", "data/alerts.1",
     ])
-  )
+  })
 }
 
 test "a speed that any command has shown survives a power cut" with scenarios {
@@ -153,16 +171,6 @@ test "damage to an acknowledged pass is reported" with scenarios {
   })
 }
 
-// Ingests one pass for each of the beacons B1, B2 and so on, with a command for each.
-fn ingest_one_by_one(count: Int) {
-  for number in 1..=count {
-    write_file("next", line_of("B{number}", "P1", at(57, -9), at(57, -1), "09:00"))
-    set_up("ingest next")
-  }
-}
-
-// The fifth record ends just short of a disk sector's end, where the log doesn't mark its own.
-// The sixth ingest then copies the log to its other file.
 test "damage to the newest record is refused by every command, until it's undone" with scenarios {
   with_tool(() => {
     count = each(4, 5, 6)
