@@ -258,3 +258,86 @@ test "a pass stays recorded if nobody reads its acknowledgment" with scenarios {
     expect output_of("open").starts_with(b1_settled)
   })
 }
+
+const tied_candidates = """
+    candidate 57.000000, -9.000000 within 5000 m (pass P1)
+    candidate 57.000000, -1.000000 within 5000 m (pass P1)
+    candidate 57.010000, -9.000000 within 5000 m (pass P2)
+    candidate 57.010000, -1.000000 within 5000 m (pass P2)
+
+  """
+
+// T1's two passes agree on both sides. The file also has a bad line, a blank one, a repeat, a pass
+// with other data, a time zone and an unknown field.
+test "a shift with an untidy file, a closure and two refusals" with scenarios {
+  with_tool(() => {
+    expect run_command("open") == CommandResult {
+      exit_code: 3,
+      stderr: "beacons: data: no passes have been ingested into this folder\n",
+    }
+
+    second_pass = line_of("T1", "P2", at(57.01, -9), at(57.01, -1), "10:40")
+    write_file(
+      "mixed",
+      line_of("t1", "p1", at(57, -9), at(57, -1), "09:00")
+        + line_of("V3", "P1", at(91, 0), at(0, 0), "09:00")
+        + "\n"
+        + second_pass
+        + line_of("T1", "P1", at(57, -1), at(57, -9), "09:00")
+        + line_of("T1", "P2", at(57.01, -9), at(50, -20), "10:40")
+        + line_of("U2", "P1", at(-33.9, 151.2, 3000), at(-35, 160), "20:00")
+          .replace(`Z",`, `+11:00","source":"ignored",`)
+        + line_of("U2", "P2", at(-30, 140), at(-33.92, 151.2), "10:00"),
+    )
+    tied = "alert 1, beacon T1: open, ambiguous, 2 passes\n{tied_candidates}"
+    expect run_command("ingest mixed") == CommandResult {
+      exit_code: 1,
+      stdout: recorded("T1", ["P1", "P2"])
+        + "pass P1 of beacon T1: already in alert 1\n"
+        + recorded("U2", ["P1", "P2"], 2)
+        + tied
+        + """
+          alert 2, beacon U2: open, settled, 2 passes
+            settled at -33.900000, 151.200000 within 3000 m (passes P1 and P2 agree)
+            last seen at -33.920000, 151.200000 within 5000 m (pass P2 at 2027-01-07T10:00:00.000Z)
+
+          """,
+      stderr: "beacons: mixed:2: \"a.lat\": must be -90.0 to 90.0\n"
+        + "beacons: pass P2 of beacon T1: alert 1 has it with other data, which stands\n",
+    }
+
+    expect output_of("ambiguous") == tied
+    expect output_of("history 2") == """
+      alert 2, beacon U2: open, settled, 2 passes
+        pass P1 at 2027-01-07T09:00:00.000Z
+          candidate -33.900000, 151.200000 within 3000 m
+          candidate -35.000000, 160.000000 within 5000 m
+        pass P2 at 2027-01-07T10:00:00.000Z
+          candidate -30.000000, 140.000000 within 5000 m
+          candidate -33.920000, 151.200000 within 5000 m
+        settled at -33.900000, 151.200000 within 3000 m (passes P1 and P2 agree)
+
+      """
+
+    expect output_of("close 1") == as_closed(tied)
+    expect run_command("speed 1 20")
+      == CommandResult { exit_code: 1, stderr: "beacons: alert 1 is closed\n" }
+
+    write_file("after", second_pass + line_of("T1", "P3", at(57, -9), at(55, -20), "12:00"))
+    expect output_of("ingest after")
+      == "pass P2 of beacon T1: already in alert 1\n"
+        + recorded("T1", ["P3"], 3)
+        + as_closed(tied)
+        + """
+          alert 3, beacon T1: open, ambiguous, 1 pass
+            see also closed alert 1 of this beacon
+            candidate 57.000000, -9.000000 within 5000 m (pass P3)
+            candidate 55.000000, -20.000000 within 5000 m (pass P3)
+
+          """
+    expect run_command("reopen 1") == CommandResult {
+      exit_code: 1,
+      stderr: "beacons: alert 1 can't be reopened, since beacon T1 already has alert 3 open\n",
+    }
+  })
+}
