@@ -6,25 +6,17 @@
 pub module
 
 import alerts { AlertId, Alerts, Change }
-import bytes { Bytes }
+import bytes
 import error
 import io
 import alerts/model
 import alerts/passes { Pass }
 import alerts/tracking { Knots }
 import server/wal
+import ./replay { Record, Replay, can_replay, is_replay_of }
 import ./tally
 
 const log_name = "alerts"
-
-// All that one command changed. It's one record, so a power cut keeps all of it or none. The log is
-// never checkpointed, since the alerts' histories hold as much as it does.
-data Record { changes: List<Change> = [] }
-
-Record is Bytes { is_saved = true }
-
-// So no pass, however odd, can leave the log unreadable.
-claim every record: Record { bytes.try_decode<Record>(bytes.encode(record)) == record }
 
 pub table Problem | message: Str {
   no_store        | "no passes have been ingested into this folder"
@@ -141,7 +133,7 @@ pub fn load(folder: Path) -> Alerts {
 
   unless_empty(folder, () => {
     _turn = take_turn(folder)
-    var replayed = Replay {}
+    var replayed = Replay.new()
     is_all_tallied = read_log(folder, edit replayed)
     if not is_all_tallied {
       // A killed ingest may not have synced its record, and then a power cut could unsettle an
@@ -207,7 +199,7 @@ fn Draft.make(edit self, planned: Change?) -> Bool {
 // It's inline so that each caller's proof sees what its own `work` does to the draft.
 inline fn update(folder: Path, work: fn(edit Draft)) -> Alerts {
   _turn = take_turn(folder)
-  var replayed = Replay {}
+  var replayed = Replay.new()
   _ = read_log(folder, edit replayed)
   var log = open_log(folder, replayed.count)
 
@@ -309,95 +301,4 @@ spec fn is_tallied(folder: Path) -> Bool {
 // The log could still be replayed with this record at its end.
 pub spec fn is_fit_to_append(record: [u8]) -> Bool {
   last read_log(_, replayed) returned _ and can_replay(replayed.records + [record])
-}
-
-// The alerts that a log's records lead to, as it hands them over one by one.
-type Replay {
-  alerts: Alerts = Alerts.new(),
-  is_intact: Bool = true,
-  count: Size = 0,
-  records: ProofOnly<List<List<u8>>> = proof_only([]),
-}
-  claim @is_intact == can_replay(@records) and @count == @records.size
-  claim if @is_intact { @alerts.changes == changes_in(@records) }
-
-// Returns false if this record or an earlier one can't be read, or would break a rule.
-fn Replay.add(edit self, saved: [u8]) -> Bool {
-  claim @records == old @records + [saved] and result == @is_intact
-
-  proof model.stays_refused(changes_in(@records), changes_of(saved))
-  @is_intact = @is_intact and replay(edit @alerts, saved)
-  @records = proof_only(@records + [saved])
-  @count += 1
-  @is_intact
-}
-
-fn replay(edit replayed: Alerts, saved: [u8]) -> Bool {
-  claim result
-    == (decoded(saved) is not none and model.are_allowed(old replayed.changes + changes_of(saved)))
-  claim if result { replayed.changes == old replayed.changes + changes_of(saved) }
-
-  record = bytes.try_decode<Record>(saved) else return false
-  for index, change in record.changes {
-    invariant replayed.changes == old replayed.changes + record.changes[..index]
-
-    if not replayed.allows(change) {
-      proof model.stays_refused(replayed.changes + [change], record.changes[index + 1..])
-      return false
-    }
-
-    replayed.apply(change)
-  }
-
-  true
-}
-
-// Any real record passes the test of its size, but a proof's lists have no limit.
-spec fn decoded(saved: [u8]) -> Record? {
-  if saved.size <= Size.max_items() { bytes.try_decode<Record>(saved) } else { none }
-}
-
-spec fn changes_of(saved: [u8]) -> [Change] {
-  record = decoded(saved) else return []
-  record.changes
-}
-
-spec fn changes_in(records: [[u8]]) -> [Change] {
-  last = records.last() else return []
-  changes_in(records[..records.size - 1]) + changes_of(last)
-}
-
-spec fn can_replay(records: [[u8]]) -> Bool {
-  (every saved in records { decoded(saved) is not none }) and model.are_allowed(changes_in(records))
-}
-
-// These alerts are all that the records say, and nothing more.
-pub spec fn is_replay_of(stored: Alerts, records: [[u8]]) -> Bool {
-  (every saved in records { decoded(saved) is not none }) and stored.changes == changes_in(records)
-}
-
-// A restart that's handed the same records accepts them, and has every alert exactly as it was.
-pub proof fn alerts_come_back(stored: Alerts, restarted: Replay) {
-  require is_replay_of(stored, restarted.records)
-  claim restarted.is_intact and restarted.alerts.all == stored.all
-
-  // Both have had the records' changes, and no others.
-  alerts.same_changes_give_the_same_alerts(stored, restarted.alerts)
-}
-
-// Whatever has been logged since, no alert has lost a pass, a settlement or the record of a
-// closure.
-pub proof fn alerts_last(stored: Alerts, records: [[u8]], since: [[u8]], restarted: Replay) {
-  require is_replay_of(stored, records)
-  require restarted.records == records + since and restarted.is_intact
-  claim alerts.are_kept(stored.all, restarted.alerts.all)
-
-  changes_add_up(records, since)
-  alerts.later_changes_keep_the_alerts(stored, changes_in(since), restarted.alerts)
-}
-
-proof fn changes_add_up(records: [[u8]], since: [[u8]]) {
-  claim changes_in(records + since) == changes_in(records) + changes_in(since)
-
-  if not since.is_empty() { changes_add_up(records, since[..since.size - 1]) }
 }
