@@ -8,6 +8,7 @@ import system
 import alerts/passes { Pass }
 import alerts/tracking { Knots }
 import server/wal
+import store/log
 import store/tally
 import ./pass_file
 import ./report
@@ -37,11 +38,11 @@ type Answer { output: Text = "", refusals: List<Text> = [] }
 
 // A command writes at most one record, which the next won't refuse, and no other file but the
 // tally.
-claim before wal.BlockingLog.append(_, record) { store.is_fit_to_append(record) }
+claim before wal.BlockingLog.append(_, record) { log.is_fit_to_append(record) }
 claim before wal.BlockingLog.append(_, _) { wal.BlockingLog.append never called }
 
 // The tally never runs ahead of the log, so a crash can't look like damage.
-claim before tally.save(_, count) { store.is_safe_count(count) }
+claim before tally.save(_, count) { log.is_safe_count(count) }
 
 claim never uses files except [
   files.read,

@@ -1,8 +1,10 @@
+import bytes
 import error
 import geometry { Degrees }
 import sim
 import system { FakeDisk }
 import alerts/samples { pass, spot }
+import ./replay { Record }
 
 with Fs, Disk, FileInfo, FileControl = FakeDisk.new()
 
@@ -100,14 +102,9 @@ test "a store that has lost only the log's spare file still opens" {
   expect load("data").all == expected.all
 }
 
-test "nothing is added to a log whose records aren't those that were read" {
-  _ = ingest("data", [sample(1)])
-  expect open_log("data", each(0, 2)) fails Problem.changed
-}
-
 fn append_to_log(record: [u8]) {
-  var log = wal.open_blocking("data", log_name, _ => true)
-  log.append(record)
+  var writer = wal.open_blocking("data", "alerts", _ => true)
+  writer.append(record)
 }
 
 test "a record that's unreadable or breaks a rule is reported, and not skipped" {

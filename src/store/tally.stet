@@ -7,21 +7,19 @@ import io
 
 // Returns none if there's no tally, as in a folder that an earlier version wrote, or if it's torn
 // or damaged. That loses nothing, since the records are all in the log.
-pub fn load(folder: Path) -> Int? {
-  saved = io.read(path(folder)) catch io.Error { reason: :missing, .. } { return none }
+pub fn load(path: Path) -> Int? {
+  saved = io.read(path) catch io.Error { reason: :missing, .. } { return none }
   count = try saved.be64(0)
   if saved == encode(count) { Int.of(count) } else { none }
 }
 
 // A sound tally is overwritten in place, which needs no room on the disk.
-pub fn save(folder: Path, count: Size) {
-  if load(folder) is none { return io.save_private(path(folder), encode(u64(count))) }
-  file = io.open_to_write(path(folder))
+pub fn save(path: Path, count: Size) {
+  if load(path) is none { return io.save_private(path, encode(u64(count))) }
+  file = io.open_to_write(path)
   file.write_at(0, encode(u64(count)))
   file.sync()
 }
-
-fn path(folder: Path) -> Path { "{folder}/alerts.tally" }
 
 fn encode(count: u64) -> List<u8> {
   concat([count.be_bytes(), crc.crc32(0, count.be_bytes()).be_bytes()])
