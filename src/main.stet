@@ -1,10 +1,11 @@
 // The command that a duty officer runs.
-import alerts { Alert, AlertId, Alerts }
+import alerts { Alerts }
 import cli
 import error
 import io
 import store
 import system
+import alerts/alert { Alert, AlertId }
 import alerts/passes { Pass }
 import alerts/tracking { Knots }
 import server/wal

@@ -1,6 +1,8 @@
 // The text that the officer reads.
-import alerts { Alert, AlertId, Alerts, PastClosure }
+import alerts { Alerts }
 import geometry { Candidate }
+import alerts/alert { Alert, AlertId, PastClosure, is_sound }
+import alerts/conflicts { are_conflicts_followed, has_conflict }
 import alerts/passes { Pass }
 import alerts/settling { Settlement }
 import alerts/tracking { Track, Verdict }
@@ -51,7 +53,7 @@ pub fn summary(alert: Alert, stored: Alerts) -> Text {
 
   // A position that's in doubt never looks sound, and a sound one is never put in doubt.
   claim if alert.settlement is some(settlement) and alert.track() is some(track) {
-    if alerts.has_conflict(alert) {
+    if has_conflict(alert) {
       result.starts_with("{heading(alert, stored)}{settled_line(settlement)}  warning: ")
     } else {
       result == heading(alert, stored) + settled_line(settlement) + last_seen_line(track)
@@ -61,8 +63,8 @@ pub fn summary(alert: Alert, stored: Alerts) -> Text {
   // A conflict is only put down to a move if the track accounts for every one of them.
   claim if alert.settlement is some(settlement)
       and alert.track() is some(track)
-      and alerts.has_conflict(alert) {
-    if alerts.are_conflicts_followed(alert, track) {
+      and has_conflict(alert) {
+    if are_conflicts_followed(alert, track) {
       result
         == "{heading(alert, stored)}{settled_line(settlement)}  warning: the beacon seems to have moved\n{last_seen_line(track)}"
     } else {
@@ -87,23 +89,21 @@ pub fn summary(alert: Alert, stored: Alerts) -> Text {
 
 // Returns no text if none of the later passes conflicts with the position.
 fn warning(alert: Alert, track: Track) -> Text {
-  claim if not alerts.has_conflict(alert) {
+  claim if not has_conflict(alert) {
     result.is_empty()
-  } else if alerts.are_conflicts_followed(alert, track) {
+  } else if are_conflicts_followed(alert, track) {
     result == "  warning: the beacon seems to have moved\n"
   } else {
     result.starts_with("  warning: this position conflicts with ")
   }
 
-  conflicts = alert.conflicts()
-  latest = conflicts.last() else return ""
-  if track.follows_all(alert.passes, conflicts) {
-    return "  warning: the beacon seems to have moved\n"
-  }
+  found = conflicts.find(alert)
+  latest = found.last() else return ""
+  if track.follows_all(alert.passes, found) { return "  warning: the beacon seems to have moved\n" }
 
-  later_count = alert.which_are_later().count(is_later => is_later)
+  later_count = conflicts.which_are_later(alert).count(is_later => is_later)
   total = later_count.with_noun("later pass", "later passes")
-  "  warning: this position conflicts with {conflicts.size.with_commas()} of {total}\n"
+  "  warning: this position conflicts with {found.size.with_commas()} of {total}\n"
     + candidate_lines(alert.passes[latest])
 }
 
@@ -127,15 +127,15 @@ fn candidate_lines(pass: Pass) -> Text {
 // Lists all that has happened to the alert, in the order that it was recorded.
 pub fn history(alert: Alert, stored: Alerts) -> Text {
   claim result.starts_with(heading(alert, stored))
-  claim if alerts.has_conflict(alert) { result.contains("conflicts with the settled position") }
+  claim if has_conflict(alert) { result.contains("conflicts with the settled position") }
 
   // No time when nobody was watching is left out.
   claim if alert.closed_at is some(time) { result.ends_with("  closed at {time}\n") }
-  claim if alerts.is_sound(alert) {
+  claim if is_sound(alert) {
     every past in alert.past_closures { result.contains(past_closure_lines(past)) }
   }
 
-  are_later = alert.which_are_later()
+  are_later = conflicts.which_are_later(alert)
   var text = heading(alert, stored), closures_shown = 0
   for index, pass in alert.passes {
     invariant every at in 0..index {

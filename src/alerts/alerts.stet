@@ -1,93 +1,12 @@
-// The set of alerts, and the changes that it allows.
+// The set of alerts with its indexes, and how it plans, checks and applies a change.
 pub module
 
-import geometry
+import ./alert { Alert, AlertId, PastClosure, is_kept, is_sound }
+import ./changes { Change }
 import ./model { PlainAlert, PlainClosure }
 import ./passes { Name, Pass, PassId }
-import ./settling { Fix, Settlement }
-import ./tracking { Knots, Sighting, Track }
-
-// Alerts are numbered from 1, in the order that they were opened.
-pub type AlertId = Int where it >= 1
-
-// A closure that a reopening ended. The alert took no pass in between.
-pub data PastClosure {
-  closed_at: Moment,
-  reopened_at: Moment,
-  pass_count: Int,  // how many passes the alert had then
-}
-
-pub data Alert {
-  id: AlertId,
-  beacon: Name,
-  passes: List<Pass> = [],  // in the order that they were fed
-  settlement: Settlement? = none,
-  closed_at: Moment? = none,              // none while it's open
-  past_closures: List<PastClosure> = [],  // in the order that they were recorded
-  top_speed: Knots = tracking.default_top_speed,
-}
-
-pub fn Alert.is_open(self) -> Bool { @closed_at is none }
-
-pub fn Alert.is_ambiguous(self) -> Bool { @settlement is none }
-
-// Returns whether each pass is a later one, which can put the settled position in doubt.
-pub fn Alert.which_are_later(self) -> List<Bool> {
-  claim result.size == @passes.size
-  claim every index, _ in @passes { result[index] == is_later(self, index) }
-
-  settlement = @settlement else return List.filled(@passes.size, false)
-  settling_index = @index_of(settlement.later)
-  agreed_by = max(@passes[@index_of(settlement.earlier)].time, @passes[settling_index].time)
-  List.filled_by(@passes.size, index => index > settling_index or @passes[index].time > agreed_by)
-}
-
-// Returns the indexes of the later passes that conflict with the settled position, in order.
-pub fn Alert.conflicts(self) -> List<Size> {
-  claim every index in result { index < @passes.size and is_conflict(self, index) }
-  claim every index, _ in @passes {
-    if is_conflict(self, index) { result.has(index) }
-  }
-
-  settlement = @settlement else return []
-  are_later = @which_are_later()
-  var found = List<Size>()
-  for index, pass in @passes {
-    if are_later[index] and settlement.conflicts_with(pass) { found.push(index) }
-  }
-
-  found
-}
-
-fn Alert.index_of(self, fix: Fix) -> Size {
-  @passes.find_where(pass => pass.id.name == fix.pass)
-    else panic("an alert has the passes that settled it")
-}
-
-// Returns none if the alert is ambiguous. A track is never stored, since any pass may change it.
-pub fn Alert.track(self) -> Track? {
-  claim (result is none) == (@settlement is none)
-  claim if result is some(track) and @settlement is some(settlement) {
-    track.top_speed == @top_speed
-      and track.is_made_from(@passes)
-      and track.first.candidate == settlement.position()
-      and track.first.pass
-        == if settlement.position() == settlement.later.candidate {
-          settlement.later.pass
-        } else {
-          settlement.earlier.pass
-        }
-      and any pass in @passes {
-        pass.id.name == track.first.pass and pass.time == track.first.time
-      }
-  }
-
-  settlement = try @settlement
-  fix = settlement.chosen()
-  source = @passes[@index_of(fix)]
-  first = Sighting { pass: fix.pass, time: source.time, candidate: fix.candidate }
-  tracking.follow(first, @passes, @top_speed)
-}
+import ./settling { Settlement }
+import ./tracking { Knots }
 
 // Where a pass is kept: the indexes of its alert, and of the pass in that alert.
 data Place { alert: Size, pass: Size }
@@ -154,77 +73,8 @@ spec fn are_closures_modeled_by(all: [PastClosure], plain: [PlainClosure]) -> Bo
   }
 }
 
-// An alert has only its own beacon's passes, and each past closure has a place among them. If it's
-// settled, two different ones of them agree.
-pub spec fn is_sound(alert: Alert) -> Bool {
-  (every pass in alert.passes { pass.id.beacon == alert.beacon })
-    and not alert.passes.is_empty()
-    and (every past in alert.past_closures { 1 <= past.pass_count <= alert.passes.size })
-    and if alert.settlement is some(settlement) {
-      settlement.earlier.pass != settlement.later.pass
-        and geometry.agree(settlement.earlier.candidate, settlement.later.candidate)
-        and (any pass in alert.passes { model.gave(pass, settlement.earlier) })
-        and (any pass in alert.passes { model.gave(pass, settlement.later) })
-    }
-}
-
 pub spec fn are_kept(before: [Alert], now: [Alert]) -> Bool {
   before.size <= now.size and every index, was in before { is_kept(was, now[index]) }
-}
-
-// No pass or closure is lost, and a settlement never changes. Nothing about a closed alert does
-// either, unless its closure is on record as ended by a reopening.
-pub spec fn is_kept(was: Alert, now: Alert) -> Bool {
-  now.beacon == was.beacon
-    and was.passes.size <= now.passes.size
-    and now.passes[..was.passes.size] == was.passes
-    and (was.is_ambiguous() or now.settlement == was.settlement)
-    and was.past_closures.is_prefix_of(now.past_closures)
-    and (was.is_open()
-      or now == was
-      or (now.past_closures.get(was.past_closures.size) is some(ended)
-        and ended.closed_at == was.closed_at
-        and ended.pass_count == was.passes.size))
-}
-
-// The pass at this index was recorded after the one that settled the alert, or was observed after
-// both of those that agree.
-pub spec fn is_later(alert: Alert, index: Int) -> Bool {
-  settlement = alert.settlement else return false
-  pass = alert.passes.get(index) else return false
-  is_fed_later(alert, index)
-    or (is_observed_before(alert, settlement.earlier.pass, pass.time)
-      and is_observed_before(alert, settlement.later.pass, pass.time))
-}
-
-spec fn is_fed_later(alert: Alert, index: Int) -> Bool {
-  settlement = alert.settlement else return false
-  any at, pass in alert.passes { at < index and pass.id.name == settlement.later.pass }
-}
-
-spec fn is_observed_before(alert: Alert, name: Name, time: Moment) -> Bool {
-  alert.passes.find_where(pass => pass.id.name == name) is some(at) and alert.passes[at].time < time
-}
-
-// The pass at this index is a later one, and has no candidate that agrees with the settled
-// position.
-pub spec fn is_conflict(alert: Alert, index: Int) -> Bool {
-  settlement = alert.settlement else return false
-  pass = alert.passes.get(index) else return false
-  is_later(alert, index)
-    and not geometry.agree(settlement.position(), pass.a)
-    and not geometry.agree(settlement.position(), pass.b)
-}
-
-pub spec fn has_conflict(alert: Alert) -> Bool {
-  any index, _ in alert.passes { is_conflict(alert, index) }
-}
-
-// Every later pass that conflicts gave a point of the track.
-pub spec fn are_conflicts_followed(alert: Alert, track: Track) -> Bool {
-  every index, pass in alert.passes {
-    if is_conflict(alert, index) { track.has_point_from(pass.id.name) }
-  }
 }
 
 pub spec fn Alerts.has_pass(self, id: PassId) -> Bool {
@@ -275,14 +125,6 @@ pub fn Alerts.closed_alerts_of(self, beacon: Name) -> List<AlertId> {
   ids = @closed_by_beacon.get(beacon) else return []
   ids.keys().sorted()
 }
-
-// A change holds what was decided, and not only what was asked. So applying it again gives the same
-// alerts, even in a later version whose rule for settling is different.
-pub type Change =
-  | add_pass(pass: Pass, settlement: Settlement?)
-  | close(id: AlertId, at: Moment)
-  | set_speed(id: AlertId, top_speed: Knots)
-  | reopen(id: AlertId, at: Moment)
 
 // Returns the alert that has this pass, and the pass as it was first reported.
 pub fn Alerts.find_pass(self, id: PassId) -> (AlertId, Pass)? {
@@ -439,87 +281,4 @@ pub fn Alerts.apply(edit self, change: Change) {
       _ = @closed_by_beacon[alert.beacon].swap_remove(id)
     }
   }
-}
-
-pub proof fn one_open_alert_per_beacon(alerts: Alerts) {
-  claim every i, a in alerts.all {
-    every j, b in alerts.all {
-      if a.beacon == b.beacon and a.is_open() and b.is_open() { i == j }
-    }
-  }
-}
-
-// So an open alert that names its beacon's closed ones has named all the others.
-pub proof fn other_alerts_are_closed(alerts: Alerts, index: Size) {
-  require index < alerts.all.size and alerts.all[index].is_open()
-
-  spec alert = alerts.all[index]
-  claim every other in alerts.all {
-    alerts.closed_alerts_of(alert.beacon).has(other.id)
-      == (other.beacon == alert.beacon and other.id != alert.id)
-  }
-}
-
-pub proof fn no_pass_is_recorded_twice(alerts: Alerts, i: Size, p: Size, j: Size, q: Size) {
-  require i < alerts.all.size and p < alerts.all[i].passes.size
-  require j < alerts.all.size and q < alerts.all[j].passes.size
-  claim if alerts.all[i].passes[p].id == alerts.all[j].passes[q].id { i == j and p == q }
-}
-
-// So replaying the changes that were logged brings back every alert exactly as it was.
-pub proof fn same_changes_give_the_same_alerts(before: Alerts, restarted: Alerts) {
-  require before.changes == restarted.changes
-  claim before.all == restarted.all
-}
-
-pub proof fn later_changes_keep_the_alerts(before: Alerts, later: [Change], now: Alerts) {
-  require now.changes == before.changes + later
-  claim are_kept(before.all, now.all)
-
-  model.later_changes_keep(before.changes, later)
-}
-
-pub proof fn only_reopening_alters_a_closed_alert(
-  before: Alerts,
-  later: [Change],
-  now: Alerts,
-  index: Size,
-) {
-  require now.changes == before.changes + later
-  require index < before.all.size and not before.all[index].is_open()
-  require not model.reopens(later, index + 1)
-  claim index < now.all.size and now.all[index] == before.all[index]
-
-  model.stays_closed(before.changes, later, index)
-}
-
-// A track depends on nothing else, so it comes back too.
-pub proof fn same_changes_give_the_same_tracks(before: Alerts, restarted: Alerts, index: Size) {
-  require before.changes == restarted.changes and index < before.all.size
-  claim before.all[index].track() == restarted.all[index].track()
-
-  same_changes_give_the_same_alerts(before, restarted)
-}
-
-// `is_fed_later` goes by names, but it comes to this: the alert was already settled when it got the
-// pass.
-pub proof fn fed_later_means_fed_once_settled(
-  before: Alerts,
-  change: Change,
-  now: Alerts,
-  index: Size,
-) {
-  require now.changes == before.changes + [change] and index < before.all.size
-
-  spec was = before.all[index]
-  claim every at, _ in now.all[index].passes {
-    is_fed_later(now.all[index], at)
-      == if at < was.passes.size { is_fed_later(was, at) } else { was.settlement is not none }
-  }
-}
-
-// So no pass, closure, reopening or speed takes a warning away.
-pub proof fn a_conflict_lasts(was: Alert, now: Alert) {
-  require is_kept(was, now) and has_conflict(was)
-  claim has_conflict(now)
 }

@@ -1,6 +1,7 @@
 import geometry { Candidate, Degrees }
 import ./samples { pass, pass_after, spot }
 import ./settling { Fix }
+import ./tracking { Sighting }
 
 // Each of these plans a change as a command would, and applies it if there is one.
 pub fn feed(edit alerts: Alerts, fed: Pass) {

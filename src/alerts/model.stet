@@ -3,7 +3,7 @@
 pub module
 
 import geometry
-import ./alerts { Change }
+import ./changes { Change }
 import ./passes { Name, Pass }
 import ./settling { Fix, Settlement }
 import ./tracking { Knots }

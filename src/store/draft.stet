@@ -1,5 +1,6 @@
 // What a command is about to record.
-import alerts { Alerts, Change }
+import alerts { Alerts }
+import alerts/changes { Change }
 import alerts/model
 import alerts/passes { Pass }
 import ./replay { Record }

@@ -1,6 +1,8 @@
 // What the log's records hold, and how they're replayed into alerts.
-import alerts { Alerts, Change }
+import alerts { Alerts }
 import bytes { Bytes }
+import alerts/changes { Change }
+import alerts/guarantees
 import alerts/model
 
 // All that one command changed. It's one record, so a power cut keeps all of it or none. The log is
@@ -85,7 +87,7 @@ pub proof fn alerts_come_back(stored: Alerts, restarted: Replay) {
   claim restarted.is_intact and restarted.alerts.all == stored.all
 
   // Both have had the records' changes, and no others.
-  alerts.same_changes_give_the_same_alerts(stored, restarted.alerts)
+  guarantees.same_changes_give_the_same_alerts(stored, restarted.alerts)
 }
 
 // Whatever has been logged since, no alert has lost a pass, a settlement or the record of a
@@ -96,7 +98,7 @@ pub proof fn alerts_last(stored: Alerts, records: [[u8]], since: [[u8]], restart
   claim alerts.are_kept(stored.all, restarted.alerts.all)
 
   changes_add_up(records, since)
-  alerts.later_changes_keep_the_alerts(stored, changes_in(since), restarted.alerts)
+  guarantees.later_changes_keep_the_alerts(stored, changes_in(since), restarted.alerts)
 }
 
 proof fn changes_add_up(records: [[u8]], since: [[u8]]) {

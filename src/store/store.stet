@@ -5,8 +5,9 @@
 // up.
 pub module
 
-import alerts { AlertId, Alerts }
+import alerts { Alerts }
 import io
+import alerts/alert { AlertId }
 import alerts/passes { Pass }
 import alerts/tracking { Knots }
 import server/wal
