@@ -157,7 +157,7 @@ pub fn history(alert: Alert, stored: Alerts) -> Text {
     text.add("  pass {pass.id.name} at {pass.time}\n")
     for candidate in [pass.a, pass.b] { text.add("    candidate {place(candidate)}\n") }
     if alert.settlement is some(settlement) {
-      if settlement.later.pass == pass.id.name { text.add(settled_line(settlement)) }
+      if settlement.settling.pass == pass.id.name { text.add(settled_line(settlement)) }
       if are_later[index] and settlement.conflicts_with(pass) {
         text.add("    conflicts with the settled position\n")
       }
@@ -231,7 +231,7 @@ fn status_line(alert: Alert) -> Text {
 }
 
 fn settled_line(settlement: Settlement) -> Text {
-  reason = "passes {settlement.earlier.pass} and {settlement.later.pass} agree"
+  reason = "passes {settlement.earlier.pass} and {settlement.settling.pass} agree"
   "  settled at {place(settlement.position())} ({reason})\n"
 }
 

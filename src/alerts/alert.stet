@@ -45,8 +45,8 @@ pub fn Alert.track(self) -> Track? {
       and track.is_made_from(@passes)
       and track.first.candidate == settlement.position()
       and track.first.pass
-        == if settlement.position() == settlement.later.candidate {
-          settlement.later.pass
+        == if settlement.position() == settlement.settling.candidate {
+          settlement.settling.pass
         } else {
           settlement.earlier.pass
         }
@@ -69,10 +69,10 @@ pub spec fn is_sound(alert: Alert) -> Bool {
     and not alert.passes.is_empty()
     and (every past in alert.past_closures { 1 <= past.pass_count <= alert.passes.size })
     and if alert.settlement is some(settlement) {
-      settlement.earlier.pass != settlement.later.pass
-        and geometry.agree(settlement.earlier.candidate, settlement.later.candidate)
+      settlement.earlier.pass != settlement.settling.pass
+        and geometry.agree(settlement.earlier.candidate, settlement.settling.candidate)
         and (any pass in alert.passes { model.gave(pass, settlement.earlier) })
-        and (any pass in alert.passes { model.gave(pass, settlement.later) })
+        and (any pass in alert.passes { model.gave(pass, settlement.settling) })
     }
 }
 

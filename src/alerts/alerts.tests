@@ -110,7 +110,7 @@ test "a change that would break a rule isn't allowed" {
   second = pass("P2", spot(0), spot(20))
   fair = Settlement {
     earlier: Fix { pass: "P1", candidate: spot(0) },
-    later: Fix { pass: "P2", candidate: spot(0) },
+    settling: Fix { pass: "P2", candidate: spot(0) },
   }
 
   expect not alerts.allows(:add_pass(second, fair))
@@ -122,9 +122,9 @@ test "a change that would break a rule isn't allowed" {
   expect not alerts.allows(:set_speed(2, 20))
   expect not alerts.allows(:reopen(each(1, 2), Moment.epoch()))
 
-  too_far = Settlement { ..fair, later: Fix { pass: "P2", candidate: spot(20) } }
+  too_far = Settlement { ..fair, settling: Fix { pass: "P2", candidate: spot(20) } }
   made_up = Settlement { ..fair, earlier: Fix { pass: "P1", candidate: spot(0.01) } }
-  one_pass = Settlement { ..fair, earlier: fair.later }
+  one_pass = Settlement { ..fair, earlier: fair.settling }
   expect not alerts.allows(:add_pass(second, each(too_far, made_up, one_pass)))
 }
 

@@ -12,7 +12,7 @@ pub fn which_are_later(alert: Alert) -> List<Bool> {
   claim every index, _ in alert.passes { result[index] == is_later(alert, index) }
 
   settlement = alert.settlement else return List.filled(alert.passes.size, false)
-  settling_index = alert.index_of(settlement.later)
+  settling_index = alert.index_of(settlement.settling)
   agreed_by =
     max(alert.passes[alert.index_of(settlement.earlier)].time, alert.passes[settling_index].time)
   List.filled_by(
@@ -28,12 +28,12 @@ pub spec fn is_later(alert: Alert, index: Int) -> Bool {
   pass = alert.passes.get(index) else return false
   is_fed_later(alert, index)
     or (is_observed_before(alert, settlement.earlier.pass, pass.time)
-      and is_observed_before(alert, settlement.later.pass, pass.time))
+      and is_observed_before(alert, settlement.settling.pass, pass.time))
 }
 
 pub spec fn is_fed_later(alert: Alert, index: Int) -> Bool {
   settlement = alert.settlement else return false
-  any at, pass in alert.passes { at < index and pass.id.name == settlement.later.pass }
+  any at, pass in alert.passes { at < index and pass.id.name == settlement.settling.pass }
 }
 
 spec fn is_observed_before(alert: Alert, name: Name, time: Moment) -> Bool {

@@ -102,9 +102,9 @@ pub spec fn is_new(all: [PlainAlert], pass: Pass) -> Bool {
 pub spec fn can_settle(all: [PlainAlert], pass: Pass, settlement: Settlement) -> Bool {
   index = find_open(all, pass.id.beacon) else return false
   all[index].settlement is none
-    and geometry.agree(settlement.earlier.candidate, settlement.later.candidate)
+    and geometry.agree(settlement.earlier.candidate, settlement.settling.candidate)
     and (any known in all[index].passes { gave(known, settlement.earlier) })
-    and gave(pass, settlement.later)
+    and gave(pass, settlement.settling)
 }
 
 pub spec fn gave(pass: Pass, fix: Fix) -> Bool {

@@ -1,6 +1,7 @@
 // The rule that decides which candidate is the beacon's true position.
 pub module
 
+import bytes { Bytes }
 import geometry { Candidate, Meters, agree }
 import ./passes { Name, Pass }
 
@@ -9,20 +10,23 @@ pub data Fix { pass: Name, candidate: Candidate }
 
 pub fn Fix.is_from(self, pass: Pass) -> Bool { @pass == pass.id.name and pass.has(@candidate) }
 
-// Two fixes that agree, from an earlier pass and from the one that settled the alert.
-pub data Settlement { earlier: Fix, later: Fix }
+// Two fixes that agree, from a pass that was fed earlier and from the one that settled the alert.
+pub data Settlement { earlier: Fix, settling: Fix }
 
-// Returns the more precise of the two candidates, or the later one in a tie.
+// Existing logs have that field under its first name.
+pub Settlement is Bytes { settling as "later" }
+
+// Returns the more precise of the two candidates, or the settling pass's in a tie.
 pub fn Settlement.position(self) -> Candidate {
-  claim result == @earlier.candidate or result == @later.candidate
-  claim result.radius == min(@earlier.candidate.radius, @later.candidate.radius)
+  claim result == @earlier.candidate or result == @settling.candidate
+  claim result.radius == min(@earlier.candidate.radius, @settling.candidate.radius)
 
   @chosen().candidate
 }
 
 // Returns the fix that gives the position.
 pub fn Settlement.chosen(self) -> read Fix {
-  if @earlier.candidate.radius < @later.candidate.radius { @earlier } else { @later }
+  if @earlier.candidate.radius < @settling.candidate.radius { @earlier } else { @settling }
 }
 
 // Returns whether neither of the pass's candidates agrees with the position.
@@ -30,9 +34,9 @@ pub fn Settlement.conflicts_with(self, pass: Pass) -> Bool { not is_supported(@p
 
 // Returns whether the two fixes agree, and really come from these passes.
 pub fn Settlement.is_borne_out(self, earlier: [Pass], latest: Pass) -> Bool {
-  agree(@earlier.candidate, @later.candidate)
+  agree(@earlier.candidate, @settling.candidate)
     and earlier.any(pass => @earlier.is_from(pass))
-    and @later.is_from(latest)
+    and @settling.is_from(latest)
 }
 
 // Returns how the latest pass settles an alert that the earlier ones left ambiguous, or none if it
@@ -57,8 +61,8 @@ pub fn settle(earlier: [Pass], latest: Pass) -> Settlement? {
   for index, pass in earlier {
     invariant (best is none) == every done in earlier[..index] { not is_decisive(done, latest) }
     invariant if best is some(settlement) {
-      agree(settlement.earlier.candidate, settlement.later.candidate)
-        and settlement.later.is_from(latest)
+      agree(settlement.earlier.candidate, settlement.settling.candidate)
+        and settlement.settling.is_from(latest)
         and any done in earlier {
           settlement.earlier.is_from(done) and is_decisive(done, latest)
         }
@@ -96,9 +100,9 @@ spec fn is_first_most_precise(settlement: Settlement, earlier: [Pass], latest: P
 fn settle_pair(earlier: Pass, latest: Pass) -> Settlement? {
   claim (result is not none) == is_decisive(earlier, latest)
   claim if result is some(settlement) {
-    agree(settlement.earlier.candidate, settlement.later.candidate)
+    agree(settlement.earlier.candidate, settlement.settling.candidate)
       and settlement.earlier.is_from(earlier)
-      and settlement.later.is_from(latest)
+      and settlement.settling.is_from(latest)
   }
 
   // No pair of their candidates that agree ranks lower.
@@ -152,11 +156,11 @@ fn favors(candidate: Candidate, side: Candidate, rival: Candidate) -> Bool {
   agree(side, candidate) and not agree(rival, candidate)
 }
 
-fn agreement(earlier: Pass, first: Candidate, later: Pass, second: Candidate) -> Settlement? {
+fn agreement(earlier: Pass, first: Candidate, latest: Pass, second: Candidate) -> Settlement? {
   if not agree(first, second) { return none }
   Settlement {
     earlier: Fix { pass: earlier.id.name, candidate: first },
-    later: Fix { pass: later.id.name, candidate: second },
+    settling: Fix { pass: latest.id.name, candidate: second },
   }
 }
 
@@ -175,8 +179,8 @@ fn lower_ranked(first: Settlement?, second: Settlement?) -> Settlement? {
 // Orders the ways in which two passes agree: the most precise first, then the closest, and then by
 // place. No two of them rank the same, so it can't matter which candidate a pass gave first.
 fn Settlement.rank(self) -> (Meters, Int, Candidate, Candidate, Candidate) {
-  gap = geometry.distance(@earlier.candidate.center, @later.candidate.center).round()
-  (@position().radius, gap.to_int_clamped(), @position(), @earlier.candidate, @later.candidate)
+  gap = geometry.distance(@earlier.candidate.center, @settling.candidate.center).round()
+  (@position().radius, gap.to_int_clamped(), @position(), @earlier.candidate, @settling.candidate)
 }
 
 // Say that each pass has a real candidate, clear of its mirror, and that the real ones agree. Then
@@ -213,14 +217,14 @@ pub proof fn only_two_ways_to_a_mirror(
       settlement.earlier.is_from(pass)
         and if agree(real[i], real_latest) {
           is_same_side(settlement.earlier.candidate, real[i])
-            and is_same_side(settlement.later.candidate, real_latest)
+            and is_same_side(settlement.settling.candidate, real_latest)
         }
     }
   }
 
   settlement = settle(earlier, latest) else return
   first = settlement.earlier.candidate
-  second = settlement.later.candidate
+  second = settlement.settling.candidate
   index = earlier.find_where(pass => settlement.earlier.is_from(pass) and is_decisive(pass, latest))
     else return
   pass = earlier[index]
@@ -332,8 +336,8 @@ proof fn pair_ignores_order(earlier: Pass, latest: Pass, swapped: Pass, swapped_
   prove is_decisive(earlier, latest) == is_decisive(swapped, swapped_latest)
   one = settle_pair(earlier, latest) else return
   other = settle_pair(swapped, swapped_latest) else return
-  prove agreement(earlier, other.earlier.candidate, latest, other.later.candidate) == other
-  prove agreement(swapped, one.earlier.candidate, swapped_latest, one.later.candidate) == one
+  prove agreement(earlier, other.earlier.candidate, latest, other.settling.candidate) == other
+  prove agreement(swapped, one.earlier.candidate, swapped_latest, one.settling.candidate) == one
   prove one.rank() <= other.rank()
   prove other.rank() <= one.rank()
   prove one.rank() == other.rank()
