@@ -2,7 +2,7 @@
 import alerts { Alerts }
 import geometry { Candidate }
 import alerts/alert { Alert, AlertId, PastClosure, is_sound }
-import alerts/conflicts { are_conflicts_followed, has_conflict }
+import alerts/conflicts { CheckedPass, are_conflicts_followed, has_conflict }
 import alerts/passes { Pass }
 import alerts/settling { Settlement }
 import alerts/tracking { Track, Verdict }
@@ -97,14 +97,18 @@ fn warning(alert: Alert, track: Track) -> Text {
     result.starts_with("  warning: this position conflicts with ")
   }
 
-  found = conflicts.find(alert)
-  latest = found.last() else return ""
-  if track.follows_all(alert.passes, found) { return "  warning: the beacon seems to have moved\n" }
+  checked = conflicts.check_passes(alert)
+  latest = checked.last_where(one => one.finding is :conflicts) else return ""
+  followed = track.followed_passes()
+  if checked.all(one => one.finding is not :conflicts or followed.has(one.pass.id.name)) {
+    return "  warning: the beacon seems to have moved\n"
+  }
 
-  later_count = conflicts.which_are_later(alert).count(is_later => is_later)
+  conflict_count = checked.count(one => one.finding is :conflicts)
+  later_count = checked.count(one => one.finding is not :not_later)
   total = later_count.with_noun("later pass", "later passes")
-  "  warning: this position conflicts with {found.size.with_commas()} of {total}\n"
-    + candidate_lines(alert.passes[latest])
+  "  warning: this position conflicts with {conflict_count.with_commas()} of {total}\n"
+    + candidate_lines(latest.pass)
 }
 
 // Returns no text if the track has only its first point.
@@ -135,15 +139,11 @@ pub fn history(alert: Alert, stored: Alerts) -> Text {
     every past in alert.past_closures { result.contains(past_closure_lines(past)) }
   }
 
-  are_later = conflicts.which_are_later(alert)
+  checked = conflicts.check_passes(alert)
   var text = heading(alert, stored), closures_shown = 0
-  for index, pass in alert.passes {
+  for index, CheckedPass { pass, finding } in checked {
     invariant every at in 0..index {
-      if are_later[at]
-          and alert.settlement is some(settlement)
-          and settlement.conflicts_with(alert.passes[at]) {
-        text.contains("conflicts with the settled position")
-      }
+      if checked[at].finding is :conflicts { text.contains("conflicts with the settled position") }
     }
 
     invariant every at in 0..closures_shown {
@@ -156,12 +156,11 @@ pub fn history(alert: Alert, stored: Alerts) -> Text {
 
     text.add("  pass {pass.id.name} at {pass.time}\n")
     for candidate in [pass.a, pass.b] { text.add("    candidate {place(candidate)}\n") }
-    if alert.settlement is some(settlement) {
-      if settlement.settling.pass == pass.id.name { text.add(settled_line(settlement)) }
-      if are_later[index] and settlement.conflicts_with(pass) {
-        text.add("    conflicts with the settled position\n")
-      }
+    if alert.settlement is some(settlement) and settlement.settling.pass == pass.id.name {
+      text.add(settled_line(settlement))
     }
+
+    if finding is :conflicts { text.add("    conflicts with the settled position\n") }
 
     while alert.past_closures.get(closures_shown) is some(past) and past.pass_count <= index + 1 {
       text.add(past_closure_lines(past))

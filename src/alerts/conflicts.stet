@@ -3,22 +3,44 @@ pub module
 
 import geometry
 import ./alert { Alert }
-import ./passes { Name }
+import ./passes { Name, Pass }
 import ./tracking { Track }
 
-// Returns whether each pass is a later one, which can put the settled position in doubt.
-pub fn which_are_later(alert: Alert) -> List<Bool> {
-  claim result.size == alert.passes.size
-  claim every index, _ in alert.passes { result[index] == is_later(alert, index) }
+// What a pass says of its alert's settled position. Only a later pass agrees or conflicts.
+pub type Finding = not_later | agrees | conflicts
 
-  settlement = alert.settlement else return List.filled(alert.passes.size, false)
+pub data CheckedPass { pass: read Pass, finding: Finding }
+
+// Returns each of the alert's passes with its finding, in the order that they were fed.
+pub fn check_passes(alert: Alert) -> List<CheckedPass> {
+  claim result.size == alert.passes.size
+  claim every index, pass in alert.passes {
+    result[index].pass == pass
+      and (result[index].finding is not :not_later) == is_later(alert, index)
+      and (result[index].finding is :conflicts) == is_conflict(alert, index)
+  }
+
+  settlement =
+    alert.settlement else return alert.passes.map(pass => CheckedPass { pass, finding: :not_later })
   settling_index = alert.index_of(settlement.settling)
-  agreed_by =
-    max(alert.passes[alert.index_of(settlement.earlier)].time, alert.passes[settling_index].time)
-  List.filled_by(
-    alert.passes.size,
-    index => index > settling_index or alert.passes[index].time > agreed_by,
-  )
+  earlier_index = alert.index_of(settlement.earlier)
+  agreed_by = max(alert.passes[earlier_index].time, alert.passes[settling_index].time)
+
+  var checked = List<CheckedPass>()
+  checked.reserve(alert.passes.size)
+  for index, pass in alert.passes {
+    finding: Finding = if index <= settling_index and pass.time <= agreed_by {
+      :not_later
+    } else if settlement.conflicts_with(pass) {
+      :conflicts
+    } else {
+      :agrees
+    }
+
+    checked.push(CheckedPass { pass, finding })
+  }
+
+  checked
 }
 
 // The pass at this index was recorded after the one that settled the alert, or was observed after
@@ -38,23 +60,6 @@ pub spec fn is_fed_later(alert: Alert, index: Int) -> Bool {
 
 spec fn is_observed_before(alert: Alert, name: Name, time: Moment) -> Bool {
   alert.passes.find_where(pass => pass.id.name == name) is some(at) and alert.passes[at].time < time
-}
-
-// Returns the indexes of the later passes that conflict with the settled position, in order.
-pub fn find(alert: Alert) -> List<Size> {
-  claim every index in result { index < alert.passes.size and is_conflict(alert, index) }
-  claim every index, _ in alert.passes {
-    if is_conflict(alert, index) { result.has(index) }
-  }
-
-  settlement = alert.settlement else return []
-  are_later = which_are_later(alert)
-  var found = List<Size>()
-  for index, pass in alert.passes {
-    if are_later[index] and settlement.conflicts_with(pass) { found.push(index) }
-  }
-
-  found
 }
 
 // The pass at this index is a later one, and has no candidate that agrees with the settled

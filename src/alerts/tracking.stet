@@ -73,10 +73,9 @@ pub fn follow(first: Sighting, passes: [Pass], top_speed: Knots) -> Track {
 
 pub fn Track.has_second_point(self) -> Bool { @steps.any(step => step.verdict is :point(_)) }
 
-// Returns whether each of the passes at these indexes gave a point after the first.
-pub fn Track.follows_all(self, passes: [Pass], indexes: [Size]) -> Bool {
-  proved require every index in indexes { index < passes.size }
-  claim result == every index in indexes { @has_point_from(passes[index].id.name) }
+// Returns the names of the passes that gave a point after the first.
+pub fn Track.followed_passes(self) -> Set<Name> {
+  claim every name: Name { result.has(name) == @has_point_from(name) }
 
   var followed = Set<Name>()
   for index, step in @steps {
@@ -88,7 +87,7 @@ pub fn Track.follows_all(self, passes: [Pass], indexes: [Size]) -> Bool {
     if step.verdict is :point(_) { _ = followed.add(step.pass.id.name) }
   }
 
-  indexes.all(index => followed.has(passes[index].id.name))
+  followed
 }
 
 pub data Drift { knots: F64, bearing: Bearing }
