@@ -6,6 +6,7 @@ import io
 import store
 import system
 import alerts/alert { Alert, AlertId }
+import alerts/changes { Refusal }
 import alerts/passes { Pass }
 import alerts/tracking { Knots }
 import server/wal
@@ -100,20 +101,24 @@ fn run(folder: Path, command: Command) -> Answer {
           } else {
             ""
           }
-      :speed(id, knots) => last store.set_speed(folder, id, knots) returned stored
+      :speed(id, knots) => last store.set_speed(folder, id, knots) returned outcome
         and result.output
-          == if stored.get(id) is some(alert) and alert.is_open() {
-            report.summary(alert, stored)
+          == if outcome.stored.get(id) is some(alert) and alert.is_open() {
+            report.summary(alert, outcome.stored)
           } else {
             ""
           }
-      :close(id) => last store.close(folder, id) returned stored
+      :close(id) => last store.close(folder, id) returned outcome
         and result.output
-          == if stored.get(id) is some(alert) { report.summary(alert, stored) } else { "" }
-      :reopen(id) => last store.reopen(folder, id) returned stored
+          == if outcome.stored.get(id) is some(alert) {
+            report.summary(alert, outcome.stored)
+          } else {
+            ""
+          }
+      :reopen(id) => last store.reopen(folder, id) returned outcome
         and result.output
-          == if stored.get(id) is some(alert) and alert.is_open() {
-            report.summary(alert, stored)
+          == if outcome.stored.get(id) is some(alert) and alert.is_open() {
+            report.summary(alert, outcome.stored)
           } else {
             ""
           }
@@ -128,34 +133,31 @@ fn run(folder: Path, command: Command) -> Answer {
     :ambiguous => Answer { output: report.ambiguous_alerts(store.load(folder)) }
     :history(id) => show_one(store.load(folder), id, show_history)
     :track(id) => show_one(store.load(folder), id, show_track)
-    :speed(id, knots) => show_one(store.set_speed(folder, id, knots), id, show_if_open)
-    :close(id) => show_one(store.close(folder, id), id, show_summary)
-    :reopen(id) => show_one(store.reopen(folder, id), id, show_if_reopened)
+    :speed(id, knots) => show_outcome(store.set_speed(folder, id, knots), id)
+    :close(id) => show_outcome(store.close(folder, id), id)
+    :reopen(id) => show_outcome(store.reopen(folder, id), id)
   }
 }
 
 fn show_one(stored: Alerts, id: AlertId, show: fn(Alert, Alerts) -> Answer) -> Answer {
-  alert = stored.get(id) else return Answer { refusals: ["there's no alert {id}"] }
+  alert = stored.get(id) else return refuse(id, :no_such_alert)
   show(alert, stored)
 }
 
-fn show_summary(alert: Alert, stored: Alerts) -> Answer {
-  Answer { output: report.summary(alert, stored) }
+fn show_outcome(outcome: store.Outcome, id: AlertId) -> Answer {
+  if outcome.refusal is some(refusal) { return refuse(id, refusal) }
+  Answer { output: report.summary(outcome.stored.all[id - 1], outcome.stored) }
 }
 
-fn show_if_open(alert: Alert, stored: Alerts) -> Answer {
-  if alert.is_open() {
-    show_summary(alert, stored)
-  } else {
-    Answer { refusals: ["alert {alert.id} is closed"] }
+fn refuse(id: AlertId, refusal: Refusal) -> Answer {
+  message = match refusal {
+    :no_such_alert => "there's no alert {id}"
+    :closed => "alert {id} is closed"
+    :other_is_open(beacon, other) =>
+      "alert {id} can't be reopened, since beacon {beacon} already has alert {other} open"
   }
-}
 
-fn show_if_reopened(alert: Alert, stored: Alerts) -> Answer {
-  if alert.is_open() { return show_summary(alert, stored) }
-  other = stored.open_alert_of(alert.beacon) else panic("only another open alert keeps one closed")
-  reason = "beacon {alert.beacon} already has alert {other} open"
-  Answer { refusals: ["alert {alert.id} can't be reopened, since {reason}"] }
+  Answer { refusals: [message] }
 }
 
 fn show_history(alert: Alert, stored: Alerts) -> Answer {

@@ -2,7 +2,7 @@
 pub module
 
 import ./alert { Alert, AlertId, PastClosure, is_kept, is_sound }
-import ./changes { Change }
+import ./changes { Change, Plan }
 import ./model { PlainAlert, PlainClosure }
 import ./passes { Name, Pass, PassId }
 import ./settling { Settlement }
@@ -163,29 +163,30 @@ pub fn Alerts.plan_pass(self, pass: Pass) -> Change? {
   :add_pass(pass, if alert.is_ambiguous() { settling.settle(alert.passes, pass) } else { none })
 }
 
-// Returns the change that closes this alert, or none if there's no such open alert.
-pub fn Alerts.plan_closure(self, id: AlertId, now: Moment) -> Change? {
-  claim (result is none) == not (id <= @all.size and @all[id - 1].is_open())
-  claim if result is some(change) { @allows(change) and change == :close(id, now) }
+pub fn Alerts.plan_closure(self, id: AlertId, now: Moment) -> Plan {
+  claim (result is :make(_)) == (id <= @all.size and @all[id - 1].is_open())
+  claim if result is :make(change) { @allows(change) and change == :close(id, now) }
 
-  if @is_open(id) { :close(id, now) } else { none }
+  alert = @get(id) else return :refuse(:no_such_alert)
+  if alert.is_open() { :make(:close(id, now)) } else { :already_done }
 }
 
-// Returns the change that sets this alert's top speed, or none if there's no such open alert.
-pub fn Alerts.plan_speed(self, id: AlertId, top_speed: Knots) -> Change? {
-  claim (result is none) == not (id <= @all.size and @all[id - 1].is_open())
-  claim if result is some(change) { @allows(change) and change == :set_speed(id, top_speed) }
+pub fn Alerts.plan_speed(self, id: AlertId, top_speed: Knots) -> Plan {
+  claim (result is :make(_)) == (id <= @all.size and @all[id - 1].is_open())
+  claim if result is :make(change) { @allows(change) and change == :set_speed(id, top_speed) }
 
-  if @is_open(id) { :set_speed(id, top_speed) } else { none }
+  alert = @get(id) else return :refuse(:no_such_alert)
+  if alert.is_open() { :make(:set_speed(id, top_speed)) } else { :refuse(:closed) }
 }
 
-// Returns the change that reopens this alert, or none if there's no such alert or its beacon
-// already has an open one, which may be this one.
-pub fn Alerts.plan_reopening(self, id: AlertId, now: Moment) -> Change? {
-  claim (result is none) == (id > @all.size or @has_open_alert(@all[id - 1].beacon))
-  claim if result is some(change) { @allows(change) and change == :reopen(id, now) }
+pub fn Alerts.plan_reopening(self, id: AlertId, now: Moment) -> Plan {
+  claim (result is :make(_)) == (id <= @all.size and not @has_open_alert(@all[id - 1].beacon))
+  claim if result is :make(change) { @allows(change) and change == :reopen(id, now) }
 
-  if @may_reopen(id) { :reopen(id, now) } else { none }
+  alert = @get(id) else return :refuse(:no_such_alert)
+  if alert.is_open() { return :already_done }
+  other = @open_alert_of(alert.beacon) else return :make(:reopen(id, now))
+  :refuse(:other_is_open(alert.beacon, other))
 }
 
 // Returns whether the change keeps the rules. A planned one does, but one from a log is checked.

@@ -9,15 +9,15 @@ pub fn feed(edit alerts: Alerts, fed: Pass) {
 }
 
 pub fn close(edit alerts: Alerts, id: AlertId, now: Moment = Moment.epoch()) {
-  if alerts.plan_closure(id, now) is some(change) { alerts.apply(change) }
+  if alerts.plan_closure(id, now) is :make(change) { alerts.apply(change) }
 }
 
 pub fn reopen(edit alerts: Alerts, id: AlertId, now: Moment = Moment.epoch()) {
-  if alerts.plan_reopening(id, now) is some(change) { alerts.apply(change) }
+  if alerts.plan_reopening(id, now) is :make(change) { alerts.apply(change) }
 }
 
 pub fn set_speed(edit alerts: Alerts, id: AlertId, top_speed: Knots) {
-  if alerts.plan_speed(id, top_speed) is some(change) { alerts.apply(change) }
+  if alerts.plan_speed(id, top_speed) is :make(change) { alerts.apply(change) }
 }
 
 fn Alert.position(self) -> Candidate? { @settlement.map(settlement => settlement.position()) }
@@ -66,7 +66,9 @@ test "after a closure, an old pass is still a repeat and a new one starts afresh
   var alerts = Alerts.new()
   feed(edit alerts, pass("P1", spot(0), spot(10)))
   close(edit alerts, 1)
-  expect alerts.plan_closure(each(1, 2), Moment.epoch()) is none
+  expect alerts.plan_closure(1, Moment.epoch()) == :already_done
+  expect alerts.plan_closure(2, Moment.epoch()) == :refuse(:no_such_alert)
+  expect alerts.plan_speed(1, 20) == :refuse(:closed)
   expect alerts.plan_pass(pass("P1", spot(0), spot(10))) is none
 
   feed(edit alerts, pass("P2", spot(0), spot(20)))
@@ -80,7 +82,8 @@ test "a reopened alert keeps its closure, and settles against the passes from be
   feed(edit alerts, pass("P1", spot(0), spot(10)))
   close(edit alerts, 1, closed_at)
   reopen(edit alerts, 1, reopened_at)
-  expect alerts.plan_reopening(each(1, 2), reopened_at) is none
+  expect alerts.plan_reopening(1, reopened_at) == :already_done
+  expect alerts.plan_reopening(2, reopened_at) == :refuse(:no_such_alert)
 
   feed(edit alerts, pass("P2", spot(0), spot(20)))
   expect alerts.all.map(alert => (alert.is_open(), alert.position())) == [(true, spot(0))]
@@ -93,6 +96,7 @@ test "an alert is reopened only while its beacon has no other that's open" {
   close(edit alerts, 1)
   feed(edit alerts, pass("P2", spot(0), spot(20)))
   expect not alerts.allows(:reopen(1, Moment.epoch())) and alerts.open_alert_of("B1") == 2
+  expect alerts.plan_reopening(1, Moment.epoch()) == :refuse(:other_is_open("B1", 2))
 
   close(edit alerts, 2)
   expect alerts.open_alert_of("B1") is none

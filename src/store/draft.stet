@@ -1,6 +1,6 @@
 // What a command is about to record.
 import alerts { Alerts }
-import alerts/changes { Change }
+import alerts/changes { Change, Plan, Refusal }
 import alerts/model
 import alerts/passes { Pass }
 import ./replay { Record }
@@ -43,8 +43,21 @@ pub spec fn is_fed(before: [Change], passes: [Pass], stored: Alerts, are_new: [B
     }
 }
 
+// Makes the plan's change if it has one, and returns its refusal if it has one.
+pub fn Draft.follow(edit self, plan: Plan) -> Refusal? {
+  proved require if plan is :make(change) { @alerts.allows(change) }
+
+  match plan {
+    :make(change) => _ = @make(change)
+    :already_done => {}
+    :refuse(refusal) => return refusal
+  }
+
+  none
+}
+
 // Makes the change if there is one, and returns whether there was.
-pub fn Draft.make(edit self, planned: Change?) -> Bool {
+fn Draft.make(edit self, planned: Change?) -> Bool {
   proved require if planned is some(change) { @alerts.allows(change) }
   claim @logged == old @logged and result == (planned is not none)
   claim @alerts.changes == old @alerts.changes + if planned is some(change) { [change] } else { [] }

@@ -8,10 +8,11 @@ pub module
 import alerts { Alerts }
 import io
 import alerts/alert { AlertId }
+import alerts/changes { Plan, Refusal }
 import alerts/passes { Pass }
 import alerts/tracking { Knots }
 import server/wal
-import ./draft { Draft, is_fed }
+import ./draft { is_fed }
 import ./log { is_logged, is_tallied }
 import ./tally
 
@@ -44,31 +45,35 @@ pub fn ingest(folder: Path, passes: [Pass]) -> (Alerts, List<Bool>) {
   (updated, are_new)
 }
 
-// Closes the alert, if there's such an open one, and returns the alerts. Here and in `reopen`, the
-// clock is read during the turn, so that a command that had to wait can't record too early a time.
-pub fn close(folder: Path, id: AlertId) -> Alerts {
-  claim if succeeds { is_logged(result, folder) and is_tallied(folder) }
-  claim if succeeds { not result.all.is_empty() }
+// The alerts after a command on one of them, and why the command was refused, if it was.
+pub data Outcome { stored: Alerts, refusal: Refusal? }
+
+// Closes the alert, if there's such an open one. Here and in `reopen`, the clock is read during the
+// turn, so that a command that had to wait can't record too early a time.
+pub fn close(folder: Path, id: AlertId) -> Outcome {
+  claim if succeeds { is_logged(result.stored, folder) and is_tallied(folder) }
+  claim if succeeds { not result.stored.all.is_empty() }
+  claim if succeeds { (result.refusal is none) == (id <= result.stored.all.size) }
   claim if succeeds {
     last log.read_checked(_, replayed) returned _
       and if replayed.alerts.get(id) is some(alert) and alert.is_open() {
         last Clock.now returned now
-          and result.changes == replayed.alerts.changes + [:close(id, now)]
+          and result.stored.changes == replayed.alerts.changes + [:close(id, now)]
       } else {
-        result.changes == replayed.alerts.changes
+        result.stored.changes == replayed.alerts.changes
       }
   }
 
-  update_existing(
-    folder,
-    (edit draft) => _ = draft.make(draft.alerts.plan_closure(id, Clock.now())),
-  )
+  carry_out(folder, stored => stored.plan_closure(id, Clock.now()))
 }
 
-// Reopens the alert, if there's such a one and its beacon has none open, and returns the alerts.
-pub fn reopen(folder: Path, id: AlertId) -> Alerts {
-  claim if succeeds { is_logged(result, folder) and is_tallied(folder) }
-  claim if succeeds { not result.all.is_empty() }
+// Reopens the alert, if there's such a one and its beacon has none open.
+pub fn reopen(folder: Path, id: AlertId) -> Outcome {
+  claim if succeeds { is_logged(result.stored, folder) and is_tallied(folder) }
+  claim if succeeds { not result.stored.all.is_empty() }
+  claim if succeeds {
+    (result.refusal is none) == (result.stored.get(id) is some(alert) and alert.is_open())
+  }
 
   // So a reopening is never recorded twice, and one that's refused leaves the log alone.
   claim if succeeds {
@@ -76,32 +81,33 @@ pub fn reopen(folder: Path, id: AlertId) -> Alerts {
       and if replayed.alerts.get(id) is some(alert)
           and not replayed.alerts.has_open_alert(alert.beacon) {
             last Clock.now returned now
-              and result.changes == replayed.alerts.changes + [:reopen(id, now)]
+              and result.stored.changes == replayed.alerts.changes + [:reopen(id, now)]
           } else {
-            result.changes == replayed.alerts.changes and wal.BlockingLog.append never called
+            result.stored.changes == replayed.alerts.changes and wal.BlockingLog.append never called
           }
   }
 
-  update_existing(
-    folder,
-    (edit draft) => _ = draft.make(draft.alerts.plan_reopening(id, Clock.now())),
-  )
+  carry_out(folder, stored => stored.plan_reopening(id, Clock.now()))
 }
 
-// Sets the alert's top speed, if there's such an open one, and returns the alerts.
-pub fn set_speed(folder: Path, id: AlertId, top_speed: Knots) -> Alerts {
-  claim if succeeds { is_logged(result, folder) and is_tallied(folder) }
-  claim if succeeds { not result.all.is_empty() }
+// Sets the alert's top speed, if there's such an open one.
+pub fn set_speed(folder: Path, id: AlertId, top_speed: Knots) -> Outcome {
+  claim if succeeds { is_logged(result.stored, folder) and is_tallied(folder) }
+  claim if succeeds { not result.stored.all.is_empty() }
+  claim if succeeds {
+    (result.refusal is none) == (result.stored.get(id) is some(alert) and alert.is_open())
+  }
+
   claim if succeeds {
     last log.read_checked(_, replayed) returned _
       and if replayed.alerts.get(id) is some(alert) and alert.is_open() {
-        result.changes == replayed.alerts.changes + [:set_speed(id, top_speed)]
+        result.stored.changes == replayed.alerts.changes + [:set_speed(id, top_speed)]
       } else {
-        result.changes == replayed.alerts.changes
+        result.stored.changes == replayed.alerts.changes
       }
   }
 
-  update_existing(folder, (edit draft) => _ = draft.make(draft.alerts.plan_speed(id, top_speed)))
+  carry_out(folder, stored => stored.plan_speed(id, top_speed))
 }
 
 // This writes nothing if the last change finished, so it works on a full disk.
@@ -118,8 +124,13 @@ pub fn load(folder: Path) -> Alerts {
   unless_empty(folder, () => log.load(folder))
 }
 
-inline fn update_existing(folder: Path, work: fn(edit Draft)) -> Alerts {
-  unless_empty(folder, () => log.update(folder, work))
+inline fn carry_out(folder: Path, plan: fn(Alerts) -> Plan) -> Outcome {
+  var refusal: Refusal? = none
+  stored = unless_empty(folder, () => {
+    log.update(folder, (edit draft) => refusal = draft.follow(plan(draft.alerts)))
+  })
+
+  Outcome { stored, refusal }
 }
 
 // A mistyped folder mustn't look like a store in which nobody is in distress, even if an ingest

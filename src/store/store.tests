@@ -26,9 +26,9 @@ type Steps = List<Step> where it.size <= 12
 fn Step.run(self) -> Alerts {
   match self {
     :ingest(samples) => ingest("data", samples.map(sample => sample.pass())).0
-    :close(id) => close("data", id)
-    :reopen(id) => reopen("data", id)
-    :set_speed(id, knots) => set_speed("data", id, knots)
+    :close(id) => close("data", id).stored
+    :reopen(id) => reopen("data", id).stored
+    :set_speed(id, knots) => set_speed("data", id, knots).stored
   }
 }
 
