@@ -1,19 +1,17 @@
 // The command that a duty officer runs.
-import alerts { Alerts }
 import cli
 import error
 import io
 import store
 import system
-import alerts/alert { Alert, AlertId }
-import alerts/changes { Refusal }
+import alerts/alert { AlertId }
 import alerts/passes { Pass }
 import alerts/tracking { Knots }
 import server/wal
 import store/log
 import store/tally
 import ./pass_file
-import ./report
+import ./report { Answer }
 
 // Merges satellite passes of distress beacons into alerts.
 data Options {
@@ -34,9 +32,6 @@ type Command =
 type Files = List<cli.File> where it.size > 0
 
 Options is cli.Cli { data as "--data FOLDER", command as "COMMAND" }
-
-// What a command has to say: `output` for standard output, and a line for each thing it refused.
-type Answer { output: Text = "", refusals: List<Text> = [] }
 
 // A command writes at most one record, which the next won't refuse, and no other file but the
 // tally.
@@ -131,43 +126,12 @@ fn run(folder: Path, command: Command) -> Answer {
     :ingest(files) => ingest(folder, files)
     :open => Answer { output: report.open_alerts(store.load(folder)) }
     :ambiguous => Answer { output: report.ambiguous_alerts(store.load(folder)) }
-    :history(id) => show_one(store.load(folder), id, show_history)
-    :track(id) => show_one(store.load(folder), id, show_track)
-    :speed(id, knots) => show_outcome(store.set_speed(folder, id, knots), id)
-    :close(id) => show_outcome(store.close(folder, id), id)
-    :reopen(id) => show_outcome(store.reopen(folder, id), id)
+    :history(id) => report.answer_history(store.load(folder), id)
+    :track(id) => report.answer_track(store.load(folder), id)
+    :speed(id, knots) => report.answer_change(store.set_speed(folder, id, knots), id)
+    :close(id) => report.answer_change(store.close(folder, id), id)
+    :reopen(id) => report.answer_change(store.reopen(folder, id), id)
   }
-}
-
-fn show_one(stored: Alerts, id: AlertId, show: fn(Alert, Alerts) -> Answer) -> Answer {
-  alert = stored.get(id) else return refuse(id, :no_such_alert)
-  show(alert, stored)
-}
-
-fn show_outcome(outcome: store.Outcome, id: AlertId) -> Answer {
-  if outcome.refusal is some(refusal) { return refuse(id, refusal) }
-  Answer { output: report.summary(outcome.stored.all[id - 1], outcome.stored) }
-}
-
-fn refuse(id: AlertId, refusal: Refusal) -> Answer {
-  message = match refusal {
-    :no_such_alert => "there's no alert {id}"
-    :closed => "alert {id} is closed"
-    :other_is_open(beacon, other) =>
-      "alert {id} can't be reopened, since beacon {beacon} already has alert {other} open"
-  }
-
-  Answer { refusals: [message] }
-}
-
-fn show_history(alert: Alert, stored: Alerts) -> Answer {
-  Answer { output: report.history(alert, stored) }
-}
-
-fn show_track(alert: Alert, stored: Alerts) -> Answer {
-  track = alert.track()
-    else return Answer { refusals: ["alert {alert.id} is ambiguous, so it has no track"] }
-  Answer { output: report.track_listing(alert, track, stored) }
 }
 
 fn ingest(folder: Path, files: [cli.File]) -> Answer {
@@ -175,7 +139,7 @@ fn ingest(folder: Path, files: [cli.File]) -> Answer {
   claim if succeeds {
     read_passes.calls.size == files.size
       and last store.ingest(folder, fed) returned ingested
-      and result.output == acknowledge(fed, ingested.0, ingested.1).output
+      and result.output == report.acknowledge(fed, ingested.0, ingested.1).output
       and (every pass in fed {
         any read_passes returned found { found.has(pass) }
       })
@@ -199,33 +163,8 @@ fn ingest(folder: Path, files: [cli.File]) -> Answer {
   }
 
   (stored, are_new) = store.ingest(folder, fed)
-  answer = acknowledge(fed, stored, are_new)
+  answer = report.acknowledge(fed, stored, are_new)
   Answer { output: answer.output, refusals: unread + answer.refusals }
-}
-
-// Acknowledges each pass, and then shows the alerts that they belong to.
-fn acknowledge(fed: [Pass], stored: Alerts, are_new: [Bool]) -> Answer {
-  proved require are_new.size == fed.size and every pass in fed { stored.has_pass(pass.id) }
-
-  var answer = Answer {}, touched = Set<AlertId>()
-  for index, pass in fed {
-    (id, first_report) = stored.find_pass(pass.id) else panic("an ingested pass is in an alert")
-    _ = touched.add(id)
-    subject = "pass {pass.id.name} of beacon {pass.id.beacon}"
-    if are_new[index] {
-      answer.output.add("{subject}: recorded in alert {id}\n")
-    } else if pass.is_same_report(first_report) {
-      answer.output.add("{subject}: already in alert {id}\n")
-    } else {
-      answer.refusals.push("{subject}: alert {id} has it with other data, which stands")
-    }
-  }
-
-  for id in touched {
-    answer.output.add(report.summary(stored.all[id - 1], stored))
-  }
-
-  answer
 }
 
 fn read_passes(file: cli.File, edit refusals: List<Text>) -> List<Pass> {
@@ -235,6 +174,6 @@ fn read_passes(file: cli.File, edit refusals: List<Text>) -> List<Pass> {
   }
 
   parsed = pass_file.parse(contents)
-  for line in parsed.bad_lines { refusals.push("{file.text()}:{line.number}: {line.reason}") }
+  for line in parsed.bad_lines { refusals.push(report.bad_line(file.text(), line)) }
   parsed.passes
 }

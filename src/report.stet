@@ -1,11 +1,75 @@
-// The text that the officer reads.
+// The text that the officer reads: each command's answer, with its refusals, and then the lines
+// that those are made of. A failure of the store, or a mistake in a pass file, brings its own
+// reason.
 import alerts { Alerts }
 import geometry { Candidate }
+import store { Outcome }
 import alerts/alert { Alert, AlertId, PastClosure, is_sound }
+import alerts/changes { Refusal }
 import alerts/conflicts { CheckedPass, are_conflicts_followed, has_conflict }
 import alerts/passes { Pass }
 import alerts/settling { Settlement }
 import alerts/tracking { Track, Verdict }
+import ./pass_file { BadLine }
+
+// What a command has to say: `output` for standard output, and a line for each thing it refused.
+pub data Answer { output: Text = "", refusals: List<Text> = [] }
+
+// Acknowledges each pass, and then shows the alerts that they belong to.
+pub fn acknowledge(fed: [Pass], stored: Alerts, are_new: [Bool]) -> Answer {
+  proved require are_new.size == fed.size and every pass in fed { stored.has_pass(pass.id) }
+
+  var answer = Answer {}, touched = Set<AlertId>()
+  for index, pass in fed {
+    (id, first_report) = stored.find_pass(pass.id) else panic("an ingested pass is in an alert")
+    _ = touched.add(id)
+    subject = "pass {pass.id.name} of beacon {pass.id.beacon}"
+    if are_new[index] {
+      answer.output.add("{subject}: recorded in alert {id}\n")
+    } else if pass.is_same_report(first_report) {
+      answer.output.add("{subject}: already in alert {id}\n")
+    } else {
+      answer.refusals.push("{subject}: alert {id} has it with other data, which stands")
+    }
+  }
+
+  for id in touched { answer.output.add(summary(stored.all[id - 1], stored)) }
+
+  answer
+}
+
+pub fn bad_line(file: Str, line: BadLine) -> Text { "{file}:{line.number}: {line.reason}" }
+
+pub fn answer_history(stored: Alerts, id: AlertId) -> Answer {
+  alert = stored.get(id) else return refuse(id, :no_such_alert)
+  Answer { output: history(alert, stored) }
+}
+
+pub fn answer_track(stored: Alerts, id: AlertId) -> Answer {
+  alert = stored.get(id) else return refuse(id, :no_such_alert)
+  track = alert.track()
+    else return Answer { refusals: ["alert {id} is ambiguous, so it has no track"] }
+  Answer { output: track_listing(alert, track, stored) }
+}
+
+// Answers `speed`, `close` or `reopen`.
+pub fn answer_change(outcome: Outcome, id: AlertId) -> Answer {
+  proved require outcome.refusal is not none or id <= outcome.stored.all.size
+
+  if outcome.refusal is some(refusal) { return refuse(id, refusal) }
+  Answer { output: summary(outcome.stored.all[id - 1], outcome.stored) }
+}
+
+fn refuse(id: AlertId, refusal: Refusal) -> Answer {
+  message = match refusal {
+    :no_such_alert => "there's no alert {id}"
+    :closed => "alert {id} is closed"
+    :other_is_open(beacon, other) =>
+      "alert {id} can't be reopened, since beacon {beacon} already has alert {other} open"
+  }
+
+  Answer { refusals: [message] }
+}
 
 pub fn open_alerts(stored: Alerts) -> Text {
   // Nobody in distress is left off the list.
