@@ -46,6 +46,8 @@ pub spec fn is_fed(before: [Change], passes: [Pass], stored: Alerts, are_new: [B
 // Makes the plan's change if it has one, and returns its refusal if it has one.
 pub fn Draft.follow(edit self, plan: Plan) -> Refusal? {
   proved require if plan is :make(change) { @alerts.allows(change) }
+  claim @logged == old @logged and (result is none) == (plan is not :refuse(_))
+  claim @alerts.changes == old @alerts.changes + if plan is :make(change) { [change] } else { [] }
 
   match plan {
     :make(change) => _ = @make(change)

@@ -57,10 +57,13 @@ inline fn take_turn(folder: Path, purpose: Purpose, work: fn(edit Draft)) -> Ale
   }
 
   // 4. Append the command's record, and tally it only once it's synced.
+  spec records = replayed.records
   var draft = Draft.new(replayed.alerts)
   work(edit draft)
   if not draft.unlogged.changes.is_empty() {
-    writer.append(bytes.encode(draft.unlogged))
+    record = bytes.encode(draft.unlogged)
+    proof replay.a_record_adds_its_changes(records, record, draft.unlogged)
+    writer.append(record)
     tally.save(tally_path(folder), count + 1)
   }
 

@@ -81,6 +81,11 @@ pub spec fn is_replay_of(stored: Alerts, records: [[u8]]) -> Bool {
   (every saved in records { decoded(saved) is not none }) and stored.changes == changes_in(records)
 }
 
+pub proof fn a_record_adds_its_changes(records: [[u8]], saved: [u8], record: Record) {
+  require decoded(saved) == record
+  claim changes_in(records + [saved]) == changes_in(records) + record.changes
+}
+
 // A restart that's handed the same records accepts them, and has every alert exactly as it was.
 pub proof fn alerts_come_back(stored: Alerts, restarted: Replay) {
   require is_replay_of(stored, restarted.records)
