@@ -40,7 +40,13 @@
   its pass wrote it, and a pass that comes again with another spelling has other data.
 
 ### Settling
-- Settling goes by the order in which passes are fed, and not by their times.
+- A new pass settles an alert when one of its candidates agrees with one from a pass that was fed
+  earlier, whatever their times. There are two exceptions:
+  - Two passes don't settle an alert between them if one agrees with both sides of the other.
+  - The alert stays ambiguous if each side of the new pass has an earlier candidate that agrees with
+    that side alone. A candidate so wide that it fits both sides counts for neither.
+- A pass whose own candidates agree, as they do near the ground track, has just one side, however far
+  apart they are.
 - A coarse pass may delay precise ones. Take one at (57, -9) and (57, -1) within 200 km, and two
   within 5 km that agree only at (57, -9), with mirrors at (58, -1) and (56, -1). The alert waits for
   a pass whose mirror is clear of the coarse one's.
@@ -49,26 +55,44 @@
 - If pairs tie for the smallest radius, the earlier pass that was fed first wins. Among its pairs the
   closest wins, to the meter, then the one whose position is furthest south, and then furthest west.
 
-### Tracks
+### Warnings and tracks
+- A pass that was fed before the alert settled isn't a later one if its time only equals that of the
+  newer of the two that agree.
+- An alert with a warning is still settled, so it stays off `ambiguous`, and the exit code doesn't
+  change. A pass that agrees afterwards doesn't remove the warning.
+- A track's first point has the time of the pass that gave that candidate. It takes every pass that was
+  observed after that, whenever it was fed, in order of time and then of name.
+- A pass's *allowance* is the top speed times the time since the track's last point so far. A candidate
+  is *in reach* if it's no further from that point than their two radii plus the allowance. A pass is
+  `unclear` if both are in reach, even if they agree. It's `too coarse` if just one is, but its radius is
+  more than that point's radius plus the allowance.
 - A track is worked out afresh each time, so a pass that arrives late, or a new speed, can take points
   off it. Either warning can then turn into the other.
-- At a pole, a bearing is taken as if from just short of it, on the longitude that the pass gave.
+- `track` prints the summary of an open or closed alert and then its track, and refuses an ambiguous one.
+- Drift is from the first point to the last, with the great circle's starting bearing. If those points
+  agree, or there's only one, the line is `no drift shown`. At a pole, a bearing is taken as if from just
+  short of it, on the longitude that the pass gave.
 - A speed may have a sign or leading zeros, as `+5` and `007` do, but no decimal point. It belongs to
-  one alert, so the beacon's next alert starts at 10 knots.
+  one alert, even an ambiguous one, so the beacon's next alert starts at 10 knots.
 
 ### Opening and closing
 - Alerts are numbered from 1 as they open, and listed in that order. A number is never reused, and is
-  written with no commas, while a count of passes has them from 1,000 up. A `see also` line has all of
-  its numbers, however many there are.
+  written with no commas, while a count of passes has them from 1,000 up.
+- The `see also` line is an open alert's second, and has all of the numbers, however many there are. A
+  closed alert has no such line.
 - A new pass that's fed while all of its beacon's alerts are closed opens a new alert, even if it was
   observed before the closure.
-- An ambiguous alert can be closed. Closing a closed alert succeeds, and records nothing.
-- Any of a beacon's alerts can be reopened while the rest are closed, and not only its latest. New
-  passes then go to the reopened one, and a repeat stays in the alert that has it.
+- An ambiguous alert can be closed. Closing a closed alert or reopening an open one prints its summary,
+  and records nothing.
+- Any of a beacon's alerts can be reopened while the rest are closed, and not only its latest. A
+  refusal names the one that's open. A reopened alert is as it was, with its top speed. New passes go to
+  it and can settle it against those from before, while a repeat stays in the alert that has it.
 - A closure or a reopening has the time when its command got its turn at the folder. `history` keeps
   them in the order that they were recorded, even if the clock was set back in between.
 
 ### The folder
+- The folder holds a *log*, with a *record* of what each command changed, and a tally of those records in
+  alerts.tally. A change is acknowledged once both are on disk, so a newer tally refuses an older log.
 - Every command but `ingest` fails until a pass has been recorded in the folder, so that a mistyped
   folder doesn't look like a quiet day.
 - `open`, `ambiguous`, `history` and `track` write to the folder only if the tally doesn't count every

@@ -5,8 +5,8 @@ import server/scenarios { CommandResult, run_command, start_command, wait, write
 import /test/helpers { as_closed, at, line, line_of, output_of, recorded, set_up }
 import /test/samples { b1_ambiguous, b1_settled, b2_ambiguous, b3_ambiguous, with_two_alerts }
 
-const first_example: [u8] = embed "../examples/first.jsonl"
-const second_example: [u8] = embed "../examples/second.jsonl"
+const readme: [u8] = embed "../README.md"
+const examples = embed "../examples/"
 
 // The file `first` opens alerts for B1 and B2, and `second` settles B1's and opens one for B3.
 pub fn with_tool(scene: fn()) {
@@ -33,22 +33,15 @@ test "an ingest acknowledges each pass, and shows its alert" with scenarios {
 
 test "the README's example prints what it says" with scenarios {
   with_tool(() => {
-    write_file("first", first_example)
-    write_file("second", second_example)
-    set_up("ingest first")
-    expect output_of("ambiguous") == """
-      alert 1, beacon ADCD0228C500401: open, ambiguous, 1 pass
-        candidate 57.512000, -9.204000 within 5000 m (pass S11-48213)
-        candidate 58.930000, 3.871000 within 5000 m (pass S11-48213)
+    for (name, contents) in examples { write_file("examples/{name}", contents) }
+    var transcript = ""
+    commands = ["ingest examples/first.jsonl", "ambiguous", "ingest examples/second.jsonl", "open"]
+    for command in commands {
+      transcript.add("\n    $ tmp/beacons {command}\n")
+      for printed in output_of(command).lines() { transcript.add("    {printed}\n") }
+    }
 
-      """
-
-    set_up("ingest second")
-    expect output_of("open") == """
-      alert 1, beacon ADCD0228C500401: open, settled, 2 passes
-        settled at 57.538000, -9.161000 within 4000 m (passes S11-48213 and S13-30977 agree)
-
-      """
+    expect readme.contains("\n{transcript}\n")
   })
 }
 
