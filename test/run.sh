@@ -134,3 +134,10 @@ for command in open "ingest second" open; do
   grep -q "is damaged" complaint
 done
 cksum damaged/* | cmp - before
+
+# A tally may be a link to another file in its folder, even by way of "..".
+"$PROGRAM" --data linked ingest pass1 > out
+mv linked/alerts.tally linked/moved
+ln -s ../linked/moved linked/alerts.tally
+"$PROGRAM" --data linked close 1 > out
+expect_open 99 linked "ambiguous, 1 pass"

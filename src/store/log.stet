@@ -8,7 +8,11 @@ import ./draft { Draft }
 import ./replay { Replay, can_replay, is_replay_of }
 import ./tally
 
+// These name all of a folder's files. The tally's name is written out because a path would treat
+// `log_name` as data, and then refuse a tally that's a link by way of "..".
 const log_name = "alerts"
+
+fn tally_path(folder: Path) -> Path { "{folder}/alerts.tally" }
 
 pub table Problem | message: Str {
   no_store        | "no passes have been ingested into this folder"
@@ -19,8 +23,6 @@ pub table Problem | message: Str {
 internal fn exists(folder: Path) -> Bool {
   io.exists("{folder}/{log_name}.0") or io.exists("{folder}/{log_name}.1")
 }
-
-fn tally_path(folder: Path) -> Path { "{folder}/{log_name}.tally" }
 
 // Returns the alerts that the log holds.
 internal inline fn load(folder: Path) -> Alerts {
