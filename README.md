@@ -103,7 +103,8 @@ NOTES.md has the exact rules.
 - On a full disk the alerts can still be read, unless a crash or a disk error cut the last change short.
 - A folder that an earlier version wrote has no *tally*, the file that counts its changes, so run `open`
   once when you upgrade. Until a command finds room to make one, the folder may be unreadable on a full
-  disk, and damage to its newest change or a file that was cut short can lose alerts with no message.
+  disk. Damage to its newest change, or a file that was cut short, can also lose alerts until then,
+  sometimes with no message.
 
 ## What's proved, and what's only tested
 
